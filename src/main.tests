@@ -1,0 +1,67 @@
+// These tests run the real main on a simulated network, disk and clock.
+import tasks
+import server/scenarios { power_loss, start, write_bytes }
+import ./refusal { Refusal }
+
+with scenarios
+
+fn with_server(scenario: fn()) {
+  scenarios.run(main, settings: ["--listen", "127.0.0.1:8090"], scenario)
+}
+
+// Returns what arrives on the named connection within two seconds of sending it `text`.
+fn exchange(connection: Str, text: Str) -> Text {
+  write_bytes(connection, text, 2s).bytes().utf8_lossy().trim_end()
+}
+
+fn send(connection: Str, line: Str) -> Text { exchange(connection, "{line}\n") }
+
+fn dial(connection: Str) {
+  expect exchange(connection, "").starts_with("Fabric Swap Circles")
+}
+
+// Joins the guild on a connection that has the member's name.
+fn join(name: Str) {
+  dial(name)
+  expect send(name, "JOIN {name} flying geese") == "OK welcome, {name}"
+}
+
+// ## Joining
+
+test "a name stays taken after a power failure" {
+  with_server(() => {
+    join("ann")
+    power_loss()
+    start([])
+    dial("other")
+    expect send("other", "JOIN Ann log cabin 7") == Refusal.taken.line()
+  })
+}
+
+test "a short or common password is refused" {
+  with_server(() => {
+    dial("ann")
+    for password in ["", "quilt", "iloveyou"] {
+      expect send("ann", "JOIN ann {password}") == Refusal.password.line()
+    }
+  })
+}
+
+test "when two people want one name at once, one of them gets it" {
+  with_server(() => {
+    for connection in ["a", "b"] { dial(connection) }
+    replies =
+      simulate(only: [], () => tasks.map(["a", "b"], who => send(who, "JOIN ann bear paw {who}")))
+    expect replies.sorted() == [Refusal.taken.line(), "OK welcome, ann"]
+  })
+}
+
+test "a stranger's line that isn't a command closes the connection" {
+  with_server(() => {
+    dial("stranger")
+    reply = write_bytes("stranger", "EHLO\nJOIN ann flying geese\n", 2s)
+    expect reply.bytes() == "{Refusal.unknown.line()}\n"
+    expect reply.is_closed()
+    join("ann")
+  })
+}

@@ -1,6 +1,6 @@
 // These tests run the real main on a simulated network, disk and clock.
 import tasks
-import server/scenarios { power_loss, start, write_bytes }
+import server/scenarios { power_loss, start, wait, write_bytes }
 import ./refusal { Refusal }
 
 with scenarios
@@ -26,7 +26,12 @@ fn join(name: Str) {
   expect send(name, "JOIN {name} flying geese") == "OK welcome, {name}"
 }
 
-// ## Joining
+fn log_in(connection: Str, name: Str) -> Text {
+  dial(connection)
+  send(connection, "LOGIN {name} flying geese")
+}
+
+// ## Joining and logging in
 
 test "a name stays taken after a power failure" {
   with_server(() => {
@@ -35,13 +40,14 @@ test "a name stays taken after a power failure" {
     start([])
     dial("other")
     expect send("other", "JOIN Ann log cabin 7") == Refusal.taken.line()
+    expect log_in("again", "Ann") == "OK welcome, ann"
   })
 }
 
 test "a short or common password is refused" {
   with_server(() => {
     dial("ann")
-    for password in ["", "quilt", "iloveyou"] {
+    for password in ["quilt", "iloveyou"] {
       expect send("ann", "JOIN ann {password}") == Refusal.password.line()
     }
   })
@@ -63,5 +69,28 @@ test "a stranger's line that isn't a command closes the connection" {
     expect reply.bytes() == "{Refusal.unknown.line()}\n"
     expect reply.is_closed()
     join("ann")
+  })
+}
+
+test "a wrong name or password closes the connection" {
+  with_server(() => {
+    join("ann")
+    dial("stranger")
+    login = each("ann flying ducks", "bo flying geese")
+    reply = write_bytes("stranger", "LOGIN {login}\nHELP\n", 2s)
+    expect reply.bytes() == "{Refusal.login.line()}\n"
+    expect reply.is_closed()
+  })
+}
+
+test "a member can make a typo or stay silent, but a silent stranger is dropped" {
+  with_server(() => {
+    join("ann")
+    dial("stranger")
+    wait(6m)
+    expect exchange("stranger", "") == "BYE you were silent for too long"
+    expect send("ann", "HLEP") == Refusal.unknown.line()
+    expect send("ann", "JOIN bo flying geese") == Refusal.already.line()
+    expect send("ann", "\nquit") == "BYE"
   })
 }

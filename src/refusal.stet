@@ -1,10 +1,15 @@
+import error
+
 // Why a command was refused. The member gets "ERR", the case's name and its advice.
 pub table Refusal | advice: Str {
-  unknown         | "that isn't a command"
-  usage           | "that command takes other words"
+  unknown         | "that isn't a command, and HELP lists them"
+  usage           | "HELP shows what that command takes"
+  stranger        | "JOIN or LOGIN first"
   name            | "a name is 1 to 32 letters, digits and hyphens"
   password        | "a password needs 8 characters or more, and can't be a common one"
   taken           | "someone already has that name"
+  login           | "that name or password is wrong"
+  already         | "you're logged in already"
   full            | "the guild has no room for more members"
   slow            | "that's too many for now, so try again later"
   busy            | "nothing was changed, so try again later"
@@ -12,3 +17,11 @@ pub table Refusal | advice: Str {
 }
 
 pub fn Refusal.line(self) -> Text { "ERR {@name} - {@advice}" }
+
+// Runs `work`, and turns a failure of the server's own, such as a full disk, into a Refusal.
+pub fn on_failure<T: Owned>(work: fn() -> T fails Refusal | error.Error) -> T fails Refusal {
+  work() catch error.Error(failure) {
+    Log.line("a command failed: {failure}")
+    fail if failure.had_no_effect() { Refusal.busy } else { Refusal.unsure }
+  }
+}

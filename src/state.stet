@@ -25,3 +25,7 @@ pub fn State.add_member(edit self, name: Name, password_hash: Str) {
   if @members.size() >= max_members { fail Refusal.full }
   @members.insert(name, Member { password_hash })
 }
+
+pub fn State.password_hash(self, name: Str) -> Text? {
+  @members.get(try Name.of(name))?.password_hash
+}

@@ -1,18 +1,11 @@
 // Handles one connection. A change gets its reply only once it's on disk.
-import error
 import net
 import tasks
 import server/account
 import server/listener
-import server/rate
-import server/rules
+import ./door
 import ./protocol
 import ./refusal { Refusal }
-import ./state { database }
-import ./words { Name }
-
-const max_line_size = 1_024
-const join_rate = rate.Rate { name: "joins", n: 50, per: 1h }  // from each address
 
 pub const options: listener.Options = listener.Options {
   idle_timeout: 5m,
@@ -22,47 +15,26 @@ pub const options: listener.Options = listener.Options {
 }
 
 pub fn handle_connection(edit connection: listener.Connection) {
-  connection.send("Fabric Swap Circles\n")
+  member = door.admit(edit connection) else return
+  connection.send("OK welcome, {member}\n")
+
+  // A member may only listen, for days. TCP keepalive drops a dead connection.
+  connection.read_timeout = options.idle_timeout
+  connection.idle_timeout = forever
   loop {
     connection.mark_idle()
-    line = connection.read_line(max_line_size)
-    reply = respond(connection, line) catch e {
-      match e {
-        // The client may be speaking another protocol, so its later lines mustn't run as commands.
-        Refusal(:unknown) => return connection.send("{Refusal.unknown.line()}\n")
-        Refusal(refusal) => refusal.line()
-        error.Error(failure) => refusal_for(failure).line()
-      }
+    line = connection.read_line(protocol.max_line_size)
+    reply = match protocol.parse(line) {
+      :join(..) | :login(..) => Refusal.already.line()
+      :help => protocol.help
+      :blank => continue
+      :quit => return connection.send("BYE\n")
+    } catch Refusal(reason) {
+      reason.line()
     }
 
     connection.send("{reply}\n")
   }
-}
-
-fn respond(connection: listener.Connection, line: [u8]) -> Text {
-  match protocol.parse(line) {
-    :join(name, password) => {
-      join(connection, name, password)
-      "OK welcome, {name}"
-    }
-  }
-}
-
-fn join(connection: listener.Connection, name: Name, password: Str) {
-  if not rate.spend(join_rate, "{connection.source()}", 1) { fail Refusal.slow }
-  hash = account.check_and_hash(
-    password,
-    account.PasswordRules {},
-  ) catch error.Error { status: 400, .. } {
-    fail Refusal.password
-  }
-
-  database.change(rules.no_caller(), (state, _) => state.add_member(name, hash))
-}
-
-fn refusal_for(failure: error.Error) -> Refusal {
-  Log.line("a command failed: {failure}")
-  if failure.had_no_effect() { :busy } else { :unsure }
 }
 
 pub fn send_goodbye(socket: net.Conn, reason: listener.EndReason) {

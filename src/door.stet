@@ -21,6 +21,7 @@ pub fn admit(edit connection: listener.Connection) -> Name? {
       match protocol.parse(line) {
         :join(name, password) => return refusal.on_failure(() => join(connection, name, password))
         :login(name, password) => return log_in(connection, name, password)
+        :change(_) | :query(_) => fail Refusal.stranger
         :help => connection.send("{protocol.help}\n")
         :blank => {}
         :quit => {

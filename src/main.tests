@@ -1,6 +1,6 @@
 // These tests run the real main on a simulated network, disk and clock.
 import tasks
-import server/scenarios { power_loss, start, wait, write_bytes }
+import server/scenarios { power_loss, set_disk_fault, start, wait, write_bytes }
 import ./refusal { Refusal }
 
 with scenarios
@@ -92,5 +92,62 @@ test "a member can make a typo or stay silent, but a silent stranger is dropped"
     expect send("ann", "HLEP") == Refusal.unknown.line()
     expect send("ann", "JOIN bo flying geese") == Refusal.already.line()
     expect send("ann", "\nquit") == "BYE"
+  })
+}
+
+// ## Listing
+
+test "a member lists and drops her own pieces and needs, and nobody else's" {
+  with_server(() => {
+    for name in ["ann", "bo"] { join(name) }
+    expect send("ann", "HAVE Red Cotton 18x22.50") == "OK piece 1"
+    expect send("ann", "need sky-blue linen 5x9 turn") == "OK need 2"
+    expect send("ann", "LIST")
+      == "- piece 1: red cotton 18x22.5\n- need 2: sky-blue linen 5x9 turn\nOK"
+
+    expect send("bo", "LIST") == "OK"
+    expect send("bo", "DROP 2") == Refusal.missing.line()
+    expect send("ann", "DROP 2") == "OK"
+    expect send("ann", "DROP 2") == Refusal.missing.line()
+    expect send("ann", "NEED red wool 1x1") == "OK need 3"
+  })
+}
+
+test "a stranger can't list anything" {
+  with_server(() => {
+    dial("stranger")
+    expect send("stranger", each("HAVE red cotton 5x5", "LIST")) == Refusal.stranger.line()
+  })
+}
+
+test "a member may list fifty pieces and fifty needs" {
+  with_server(() => {
+    for name in ["ann", "bo"] { join(name) }
+    _ = send("ann", "HAVE red cotton 5x5\n".repeat(49) + "NEED red wool 5x5\n".repeat(49))
+    expect send("ann", "HAVE red cotton 5x5") == "OK piece 99"
+    expect send("ann", "NEED red wool 5x5") == "OK need 100"
+    expect send("ann", each("HAVE red silk 5x5", "NEED red silk 5x5")) == Refusal.many.line()
+    expect send("bo", "HAVE red silk 5x5") == "OK piece 101"
+  })
+}
+
+test "a member who floods the server with changes is slowed, and nobody else is" {
+  with_server(() => {
+    for name in ["ann", "bo"] { join(name) }
+    expect not send("ann", "DROP 1\n".repeat(300)).contains("ERR slow")
+    expect send("ann", "HAVE red cotton 5x5") == Refusal.slow.line()
+    expect send("bo", "HAVE red cotton 5x5") == "OK piece 1"
+    wait(2m)
+    expect send("ann", "HAVE red cotton 5x5") == "OK piece 2"
+  })
+}
+
+test "a listing that can't be saved is refused" {
+  with_server(() => {
+    join("ann")
+    set_disk_fault(:full)
+    expect send("ann", "HAVE red cotton 5x5") == Refusal.busy.line()
+    set_disk_fault(:ok)
+    expect send("ann", "LIST") == "OK"
   })
 }

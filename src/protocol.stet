@@ -1,4 +1,5 @@
 // Parses a line into a request.
+import ./fabric { Cut, Fabric, ListingId }
 import ./refusal { Refusal }
 import ./words { Name }
 
@@ -10,11 +11,21 @@ pub type Request =
   | help
   | quit
   | blank
+  | change(Change)
+  | query(Query)
+
+pub type Change = have(Fabric, Cut) | need(Fabric, Cut, may_turn: Bool) | drop(ListingId)
+
+pub type Query = | list
 
 pub const help = """
-  - JOIN name password              become a member
-  - LOGIN name password             come back
-  - QUIT                            hang up
+  - JOIN name password               become a member
+  - LOGIN name password              come back
+  - HAVE color material WxL          offer a piece, as in HAVE red cotton 18x22
+  - NEED color material WxL [turn]   ask for at least that size; with "turn", sideways will do
+  - LIST                             see your pieces and needs
+  - DROP number                      take one off your list
+  - QUIT                             hang up
   OK
   """
 
@@ -30,6 +41,13 @@ pub fn parse(line: [u8]) -> Request {
       (name, password) = parse_credentials(rest)
       :login(name, password)
     }
+    "HAVE" => {
+      [color, material, size] = rest.words().list() else fail Refusal.usage
+      :change(:have(parse_fabric(color, material), parse_size(size)))
+    }
+    "NEED" => :change(parse_need(rest))
+    "LIST" => if rest.is_empty() { :query(:list) } else { fail Refusal.usage }
+    "DROP" => :change(:drop(parse_number(rest)))
     "HELP" => :help
     "QUIT" => :quit
     "" => :blank
@@ -49,7 +67,42 @@ fn parse_credentials(text: Str) -> (Name, Text) {
   (words.parse_name(name) else fail Refusal.name, password)
 }
 
+fn parse_need(text: Str) -> Change {
+  (color, material, size, may_turn) = match text.words().list() {
+    [color, material, size] => (color, material, size, false)
+    [color, material, size, last] if last.equals_no_case_ascii("turn") =>
+      (color, material, size, true)
+    else => fail Refusal.usage
+  }
+
+  :need(parse_fabric(color, material), parse_size(size), may_turn)
+}
+
+fn parse_fabric(color: Str, material: Str) -> Fabric {
+  Fabric {
+    color: words.parse_word(color) else fail Refusal.word,
+    material: words.parse_word(material) else fail Refusal.word,
+  }
+}
+
+fn parse_size(text: Str) -> Cut { fabric.parse_cut(text) else fail Refusal.size }
+
+fn parse_number(text: Str) -> Int { text.to_int() else fail Refusal.usage }
+
 expect parse(" join  Ann nine patch ") == :join("ann", "nine patch")
 expect parse(each("JOIN", "LOGIN ann")) fails :usage
 expect parse("JOIN a:b nine patch") fails :name
 expect parse("GET / HTTP/1.1") fails :unknown
+expect parse("NEED red cotton 5x9") is :change(:need(_, _, false))
+expect parse("NEED red cotton 5x9 Turn") is :change(:need(_, _, true))
+
+expect parse(
+  each("NEED red cotton 5x9 no", "HAVE red cotton 5x9 turn", "DROP", "LIST bo")
+) fails :usage
+
+expect parse("HAVE red! cotton 5x9") fails :word
+expect parse("HAVE red cotton big") fails :size
+
+test "no line makes the parser panic" (line: List<u8>) {
+  _ = parse(line) catch _ { return }
+}

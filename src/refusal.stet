@@ -10,6 +10,10 @@ pub table Refusal | advice: Str {
   taken           | "someone already has that name"
   login           | "that name or password is wrong"
   already         | "you're logged in already"
+  word            | "a color or a material is one short word of letters, digits and hyphens"
+  size            | "a size is WIDTHxLENGTH in inches, such as 18x22 or 2.5x42"
+  missing         | "you have nothing with that number"
+  many            | "you have too many of those listed, so DROP one first"
   full            | "the guild has no room for more members"
   slow            | "that's too many for now, so try again later"
   busy            | "nothing was changed, so try again later"

@@ -3,9 +3,16 @@ import net
 import tasks
 import server/account
 import server/listener
+import server/rate
+import server/rules
+import ./commands
 import ./door
 import ./protocol
 import ./refusal { Refusal }
+import ./state { database }
+import ./words { Name }
+
+const change_rate = rate.Rate { name: "changes", n: 300, per: 1m }  // by each member
 
 pub const options: listener.Options = listener.Options {
   idle_timeout: 5m,
@@ -25,6 +32,8 @@ pub fn handle_connection(edit connection: listener.Connection) {
     connection.mark_idle()
     line = connection.read_line(protocol.max_line_size)
     reply = match protocol.parse(line) {
+      :query(query) => commands.answer(database.state(), member, query)
+      :change(change) => save(member, change)
       :join(..) | :login(..) => Refusal.already.line()
       :help => protocol.help
       :blank => continue
@@ -35,6 +44,13 @@ pub fn handle_connection(edit connection: listener.Connection) {
 
     connection.send("{reply}\n")
   }
+}
+
+fn save(member: Name, change: protocol.Change) -> Text {
+  if not rate.spend(change_rate, member, 1) { fail Refusal.slow }
+  refusal.on_failure(() => {
+    database.change(rules.no_caller(), (state, _) => commands.apply(edit state, member, change))
+  })
 }
 
 pub fn send_goodbye(socket: net.Conn, reason: listener.EndReason) {

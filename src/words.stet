@@ -1,12 +1,23 @@
 // The text that members type and others read. Each kind is checked once, where it comes in.
+import unicode
 
 pub type Name = Text where is_name(it)
+pub type Word = Text where is_word(it)  // a color or a material
 
 fn is_name(text: Str) -> Bool {
   1 <= text.size <= 32 and text.bytes.all(byte => byte is 'a'..='z' | '0'..='9' | '-')
 }
 
+fn is_word(text: Str) -> Bool {
+  1 <= text.size <= 32 and text.chars.all(c => unicode.is_letter(c) or c.is_digit() or c == '-')
+}
+
 pub fn parse_name(text: Str) -> Name? { Name.of(text.lower_ascii()) }
+
+// Two members' words match however they're capitalized, and however their accents are encoded.
+pub fn parse_word(text: Str) -> Word? { Word.of(unicode.nfc(unicode.lower(text))) }
 
 expect parse_name("Mary-Jo2") == "mary-jo2"
 expect parse_name(each("", "mary jo", "ann:", "a".repeat(33))) is none
+expect parse_word(each("ÉCRU", "e\u{301}cru")) == "écru"
+expect parse_word(each("", "red\r", "a".repeat(33))) is none

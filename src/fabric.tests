@@ -1,0 +1,31 @@
+fn cut(text: Str) -> Cut { parse_cut(text) else panic("that's a size") }
+
+fn red_cotton() -> Fabric { Fabric { color: "red", material: "cotton" } }
+
+fn accepts(smallest: Str, may_turn: Bool, offered: Str, fabric: Fabric = red_cotton()) -> Bool {
+  need = Need { owner: "ann", fabric: red_cotton(), smallest: cut(smallest), may_turn }
+  need.accepts(Piece { owner: "bo", fabric, cut: cut(offered) })
+}
+
+test "a piece has to be large enough in both directions, whatever its area" {
+  may_turn = each(false, true)
+  expect accepts("10x20", may_turn, each("10x20", "10.125x20", "30x30"))
+  expect not accepts("10x20", may_turn, each("9.999x20", "10x19.999", "2.5x900", "19x19"))
+}
+
+test "a piece is turned only if she allows it" {
+  expect accepts("10x20", true, "20x10")
+  expect not accepts("10x20", false, "20x10")
+}
+
+test "both the color and the material have to match" {
+  expect not accepts("1x1", true, "9x9", Fabric { color: "red", material: "wool" })
+  expect not accepts("1x1", true, "9x9", Fabric { color: "blue", material: "cotton" })
+}
+
+test "a size reads back as it was written" (size: Cut) { expect parse_cut(size.text()) == size }
+
+expect cut("2.50X100").text() == "2.5x100"
+
+// A fourth decimal place is refused, since rounding it could offer a piece that's too small.
+expect parse_cut(each("", "5", "5x", "0x5", "5x-1", "5x5x5", "1.0004x5", "100001x1")) is none

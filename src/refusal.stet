@@ -14,6 +14,8 @@ pub table Refusal | advice: Str {
   size            | "a size is WIDTHxLENGTH in inches, such as 18x22 or 2.5x42"
   missing         | "you have nothing with that number"
   many            | "you have too many of those listed, so DROP one first"
+  closed          | "that ring is closed"
+  agreed          | "you've agreed to that ring already"
   full            | "the guild has no room for more members"
   slow            | "that's too many for now, so try again later"
   busy            | "nothing was changed, so try again later"

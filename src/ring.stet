@@ -1,0 +1,109 @@
+// One ring, and how its members answer it. Other modules can't write its fields.
+import server/store
+import ./fabric { Cut, Fabric, ListingId, Need, Piece }
+import ./refusal { Refusal }
+import ./words { Name }
+
+pub const min_size = 2
+pub const max_size = 4
+
+pub type RingId = Int
+
+pub data Handover { piece_id: ListingId, piece: Piece, need_id: ListingId, need: Need }
+
+pub fn Handover.giver(self) -> read Name { @piece.owner }
+pub fn Handover.receiver(self) -> read Name { @need.owner }
+
+// All that a handover's two members see of it. Listing a piece or a need again doesn't change this.
+pub data Terms { giver: Name, receiver: Name, fabric: Fabric, cut: Cut }
+
+pub fn Handover.terms(self) -> Terms {
+  Terms { giver: @piece.owner, receiver: @need.owner, fabric: @piece.fabric, cut: @piece.cut }
+}
+
+pub type Status = open | swapped | rejected(by: Name)
+
+pub type Ring {
+  pub readonly handovers: List<Handover>,
+  pub readonly agreed: List<Name> = [],
+  pub readonly status: Status = :open,
+}
+  claim min_size <= @handovers.size <= max_size
+
+  // **Fit.** Every piece meets the need that it's offered for.
+  claim every handover in @handovers { handover.need.accepts(handover.piece) }
+
+  // **One for one.** Whoever gets a piece gives the next one, and nobody gives twice.
+  claim every i in 0..@handovers.size {
+    @handovers[i].need.owner == @handovers[(i + 1) % @handovers.size].piece.owner
+  }
+  // allow(slow-guard): a ring has at most four handovers
+  claim every i in 0..@handovers.size {
+    every j in 0..i { @handovers[i].piece.owner != @handovers[j].piece.owner }
+  }
+
+  // **Agreement.** A swap is complete exactly when everyone has agreed.
+  // allow(slow-guard): a ring has at most four members
+  claim (@status is :swapped) == @handovers.all(handover => @agreed.has(handover.piece.owner))
+
+pub Ring is store.Row
+
+// Returns an open ring, or none if these handovers don't make one.
+pub fn Ring.of(handovers: [Handover]) -> Ring? {
+  claim if result is some(made) {
+    made.handovers == handovers and made.status is :open and made.agreed.is_empty()
+  }
+
+  if not min_size <= handovers.size <= max_size { return none }
+  for i, handover in handovers {
+    if not handover.need.accepts(handover.piece) { return none }
+    if handover.receiver() != handovers[(i + 1) % handovers.size].giver() { return none }
+    if handovers[..i].any(earlier => earlier.giver() == handover.giver()) { return none }
+  }
+
+  Ring { handovers }
+}
+
+pub fn Ring.members(self) -> List<Name> { @handovers.map(handover => handover.giver()) }
+
+pub fn Ring.has_member(self, name: Name) -> Bool {
+  @handovers.any(handover => handover.giver() == name)
+}
+
+// Whether the same people would hand over the same fabric, wherever each ring is read from.
+pub fn Ring.repeats(self, earlier: Ring) -> Bool {
+  @handovers.size == earlier.handovers.size
+    and earlier.handovers.all(theirs => @handovers.any(ours => ours.terms() == theirs.terms()))
+}
+
+fn Ring.check_can_answer(self, member: Name) {
+  if not @has_member(member) { fail Refusal.missing }
+  if @status is not :open { fail Refusal.closed }
+}
+
+pub fn Ring.agree(edit self, member: Name) {
+  claim succeeds
+    == (old @status is :open and (old self).has_member(member) and not (old @agreed).has(member))
+
+  // Nobody agrees for anyone else, and what she agrees to doesn't change.
+  claim if succeeds {
+    @agreed == old @agreed + [member] and @status is not :rejected(_)
+  }
+
+  claim @handovers == old @handovers
+
+  @check_can_answer(member)
+  if @agreed.has(member) { fail Refusal.agreed }
+  @agreed.push(member)
+  if @handovers.all(handover => @agreed.has(handover.giver())) { @status = :swapped }
+}
+
+// A member may change her mind and reject a ring, until the last one agrees.
+pub fn Ring.reject(edit self, member: Name) {
+  claim succeeds == (old @status is :open and (old self).has_member(member))
+  claim if succeeds { @status == :rejected(member) }
+  claim @handovers == old @handovers and @agreed == old @agreed
+
+  @check_can_answer(member)
+  @status = :rejected(member)
+}

@@ -1,0 +1,63 @@
+import ./samples { need, piece }
+
+fn hand(giver: Name, receiver: Name, size: Str = "10x10", id: ListingId = 1) -> Handover {
+  Handover {
+    piece_id: id,
+    piece: piece(giver, "red", size),
+    need_id: -id,
+    need: need(receiver, "red"),
+  }
+}
+
+fn circle(names: [Name]) -> List<Handover> {
+  List.filled_by(names.size, i => hand(names[i], names[(i + 1) % names.size]))
+}
+
+fn ring_of(handovers: [Handover]) -> Ring { Ring.of(handovers) else panic("that's a ring") }
+
+test "a ring has two to four different people" {
+  names: List<Name> = ["ann", "bo", "cy", "di", "em"]
+  for size in 0..=5 {
+    expect (Ring.of(circle(names[..size])) is not none) == (2 <= size <= 4)
+  }
+
+  expect Ring.of(circle(["ann", "bo", "ann", "cy"])) is none
+  expect Ring.of(circle(["ann", "ann"])) is none
+}
+
+test "a ring has to close, and every piece has to fit" {
+  expect Ring.of([hand("ann", "bo"), hand("bo", "cy")]) is none
+  expect Ring.of([hand("ann", "bo"), hand("bo", "ann", "9x10")]) is none
+}
+
+test "the swap completes when the last member agrees, and is then final" {
+  var ring = ring_of(circle(["ann", "bo", "cy"]))
+  ring.agree("cy")
+  ring.agree("ann")
+  expect ring.agree("ann") fails :agreed
+  expect ring.agree("di") fails :missing
+  expect ring.status is :open
+
+  ring.agree("bo")
+  expect ring.status is :swapped
+  expect ring.reject("bo") fails :closed
+}
+
+test "any member can reject an open ring, even after agreeing, and that's final" {
+  var ring = ring_of(circle(["ann", "bo"]))
+  ring.agree("ann")
+  expect ring.reject("di") fails :missing
+  ring.reject("ann")
+  expect ring.agree("bo") fails :closed
+  expect ring.status == :rejected("ann")
+}
+
+test "a ring is unchanged by where it starts, or by its listings' numbers" {
+  ring = ring_of(circle(["ann", "bo", "cy"]))
+  expect ring_of(circle(["cy", "ann", "bo"])).repeats(ring)
+  expect ring_of([hand("ann", "bo", id: 7), hand("bo", "cy"), hand("cy", "ann")]).repeats(ring)
+
+  expect not ring_of(circle(["cy", "bo", "ann"])).repeats(ring)
+  expect not ring_of([hand("ann", "bo", "11x10"), hand("bo", "cy"), hand("cy", "ann")])
+    .repeats(ring)
+}

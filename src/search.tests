@@ -1,0 +1,181 @@
+import random
+import ./samples { need, piece }
+
+fn Market.have(edit self, owner: Name, color: words.Word, size: Str = "10x10") {
+  @pieces.push((@pieces.size + @needs.size + 1, piece(owner, color, size)))
+}
+
+fn Market.want(
+  edit self,
+  owner: Name,
+  color: words.Word,
+  size: Str = "10x10",
+  may_turn: Bool = false,
+) {
+  @needs.push((@pieces.size + @needs.size + 1, need(owner, color, size, may_turn)))
+}
+
+// Each trader has one color and needs another, and they list in this order.
+fn market_of(traders: [(Name, words.Word, words.Word)]) -> Market {
+  var market = Market {}
+  for (name, has, needs) in traders {
+    market.have(name, has)
+    market.want(name, needs)
+  }
+
+  market
+}
+
+// Returns each ring as its givers, in order.
+fn circles(market: Market) -> List<Text> {
+  find_rings(market, 100)
+    .map(handovers => handovers.map(handover => handover.piece.owner).join(" "))
+}
+
+test "a ring of four is found, but not one of five, and nobody swaps with herself" {
+  chain: List<(Name, words.Word, words.Word)> = [
+    ("ann", "a", "z"),
+    ("bo", "b", "a"),
+    ("cy", "c", "b"),
+  ]
+  expect circles(market_of(chain + [("di", "z", "c")])) == ["ann bo cy di"]
+  expect circles(market_of(chain + [("di", "d", "c"), ("em", "z", "d")])) == []
+  expect circles(market_of([("ann", "red", "red")])) == []
+  expect circles(Market {}) == []
+}
+
+test "whoever has waited longest gets the one piece, even by a longer ring" {
+  market = market_of([
+    ("ann", "tan", "red"),
+    ("bo", "blue", "red"),
+    ("cy", "blue", "tan"),
+    ("di", "red", "blue"),
+  ])
+  expect circles(market) == ["ann cy di"]
+}
+
+test "a need gets its shortest ring" {
+  market = market_of([
+    ("ann", "tan", "red"),
+    ("bo", "blue", "tan"),
+    ("cy", "red", "blue"),
+    ("di", "red", "tan"),
+  ])
+  expect circles(market) == ["ann di"]
+}
+
+test "after a rejection the next best ring is found, however many copies there are of the first" {
+  var market = Market {}
+  for _ in 0..50 {
+    for (name, has, needs) in [
+      ("ann", "a", "d"),
+      ("bo", "b", "a"),
+      ("cy", "c", "b"),
+      ("di", "d", "c"),
+    ] {
+      market.have(Name(name), words.Word(has))
+      market.want(Name(name), words.Word(needs))
+    }
+  }
+
+  expect find_rings(market, 100).size == 50
+  market.rejected = find_rings(market, 1)
+  expect circles(market) == []
+
+  market.have("cy", "c", "11x10")
+  expect circles(market) == ["ann bo cy di"]
+}
+
+// ## A plain version, which tries every ring
+
+fn plain_fits(offered: Piece, wanted: Need) -> Bool {
+  Cut { width, length } = offered.cut
+  offered.fabric == wanted.fabric
+    and ((width >= wanted.smallest.width and length >= wanted.smallest.length)
+      or (wanted.may_turn and length >= wanted.smallest.width and width >= wanted.smallest.length))
+}
+
+// Returns every ring that begins with `chain`.
+fn plain_rings(possible: [Handover], chain: [Handover]) -> List<List<Handover>> {
+  last = chain[chain.size - 1]
+  if last.need.owner == chain[0].piece.owner {
+    return if chain.size > 1 { [chain] } else { [] }
+  }
+
+  if chain.size == 4 or chain.any(step => step.piece.owner == last.need.owner) { return [] }
+  possible
+    .filter(next => next.piece.owner == last.need.owner)
+    .flat_map(next => plain_rings(possible, chain + [next]))
+}
+
+fn plain_is_same(a: [Handover], b: [Handover]) -> Bool {
+  a.size == b.size and a.all(x => b.any(y => x.piece == y.piece and x.need.owner == y.need.owner))
+}
+
+fn plain_rank(handovers: [Handover]) -> List<Int> {
+  var rank: List<Int> = [handovers[handovers.size - 1].need_id, handovers.size]
+  for handover in handovers { rank.extend([handover.need_id, handover.piece_id]) }
+  rank
+}
+
+fn plain_search(market: Market) -> List<List<Handover>> {
+  var possible = List<Handover>()
+  for (piece_id, offered) in market.pieces {
+    for (need_id, wanted) in market.needs {
+      if plain_fits(offered, wanted) {
+        possible.push(Handover { piece_id, piece: offered, need_id, need: wanted })
+      }
+    }
+  }
+
+  var rings = possible.flat_map(first => plain_rings(possible, [first]))
+  rings.retain(handovers => not market.rejected.any(other => plain_is_same(handovers, other)))
+  rings.sort_by(handovers => plain_rank(handovers))
+
+  var found = List<List<Handover>>(), used = Set<Int>()
+  for handovers in rings {
+    if handovers.any(step => used.has(step.piece_id) or used.has(step.need_id)) { continue }
+    for step in handovers { used.extend([step.piece_id, step.need_id]) }
+    found.push(handovers)
+  }
+
+  found
+}
+
+fn random_market(seed: u64) -> Market {
+  names: List<Name> = ["ann", "bo", "cy", "di", "em", "flo", "gwen"]
+  colors: List<words.Word> = ["red", "tan", "blue", "gold", "pink"]
+  sizes = ["5x5", "5x9", "9x5", "9x9"]
+  var rng = random.new(seed), market = Market {}
+  name_count = 3 + rng.below(5)
+  color_count = 2 + rng.below(4)
+  for _ in 0..10 + rng.below(20) {
+    name = names[rng.below(name_count)]
+    color = colors[rng.below(color_count)]
+    size = sizes[rng.below(4)]
+    if rng.below(2) == 0 {
+      market.have(name, color, size)
+    } else {
+      market.want(name, color, size, rng.below(2) == 0)
+    }
+  }
+
+  market
+}
+
+test "the search agrees with the plain version, as more and more rings are rejected" {
+  var sizes_seen = Set<Int>()
+  for seed in 0..200 {
+    var market = random_market(u64(seed))
+    for _ in 0..12 {
+      found = find_rings(market, 100)
+      expect found == plain_search(market)
+      expect found.all(handovers => ring.Ring.of(handovers) is not none)
+      rejected = found.first() else break
+      sizes_seen.add(rejected.size)
+      market.rejected.push(rejected)
+    }
+  }
+
+  expect sizes_seen == Set.of([2, 3, 4])
+}

@@ -1,9 +1,12 @@
 // What a member can ask and change. Each returns its reply, and nothing here waits. A change edits
 // a draft of the State, which is discarded if the change is refused.
-import ./fabric { ListingId, Need, Piece }
+import ./fabric { Need, Piece }
 import ./protocol { Change, Query }
-import ./state { Listing, State }
+import ./state { State }
+import ./wording
 import ./words { Name }
+
+const rings_listed = 50
 
 pub fn apply(edit state: State, member: Name, change: Change) -> Text {
   match change {
@@ -22,15 +25,14 @@ pub fn apply(edit state: State, member: Name, change: Change) -> Text {
 
 pub fn answer(state: State, member: Name, query: Query) -> Text {
   lines = match query {
-    :list => state.listings_of(member).map(((id, listing)) => listing_line(id, listing))
+    :list => state.listings_of(member).map(((id, listing)) => wording.listing_line(id, listing))
+    :rings =>
+      state.rings_of(member, rings_listed).map(((id, ring)) => wording.status_line(id, ring))
+    :show(id) => {
+      ring = state.ring_for(member, id)
+      [wording.status_line(id, ring)] + wording.handover_lines(id, ring)
+    }
   }
 
   lines.map(line => "- {line}\n").join("") + "OK"
-}
-
-fn listing_line(id: ListingId, listing: Listing) -> Text {
-  match listing.item {
-    :piece(piece) => "piece {id}: {piece.text()}"
-    :need(need) => "need {id}: {need.text()}"
-  }
 }

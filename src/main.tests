@@ -151,3 +151,54 @@ test "a listing that can't be saved is refused" {
     expect send("ann", "LIST") == "OK"
   })
 }
+
+// ## Finding rings
+
+// Has a new member list one piece of cotton and one need.
+fn trade(name: Str, has: Str, needs: Str) {
+  join(name)
+  expect send(name, "HAVE {has} cotton 10x20").starts_with("OK piece")
+  expect send(name, "NEED {needs} cotton 10x20").starts_with("OK need")
+}
+
+test "three members who can't swap in pairs are put in a ring, which only they can see" {
+  with_server(() => {
+    trade("ann", "red", "gold")
+    trade("bo", "blue", "red")
+    trade("di", "pink", "red")
+    join("cy")
+    _ = send("cy", "HAVE gold cotton 12x24\nNEED blue cotton 20x10")
+    wait(2s)
+    expect send("cy", "RINGS") == "OK"
+
+    expect send("cy", "NEED blue cotton 20x10 turn") == "OK need 9"
+    wait(2s)
+    expect send("bo", "SHOW 1") == """
+      - ring 1 (ann, bo, cy): waiting for ann, bo, cy
+      - ring 1: ann hands bo red cotton 10x20 (piece 1 for need 4)
+      - ring 1: bo hands cy blue cotton 10x20 (piece 3 for need 9, turned sideways)
+      - ring 1: cy hands ann gold cotton 12x24 (piece 7 for need 2)
+      OK
+      """
+    expect send("ann", "RINGS") == "- ring 1 (ann, bo, cy): waiting for ann, bo, cy\nOK"
+    expect send("ann", "LIST").starts_with("- piece 1: red cotton 10x20 (in ring 1)\n")
+    expect send("di", "RINGS") == "OK"
+    expect send("di", "SHOW 1") == Refusal.missing.line()
+  })
+}
+
+test "a ring that couldn't be saved is opened once the disk has room" {
+  with_server(() => {
+    trade("ann", "red", "blue")
+    join("bo")
+    wait(2s)
+    _ = send("bo", "HAVE blue cotton 10x20\nNEED red cotton 10x20")
+    set_disk_fault(:full)
+    wait(5s)
+    expect send("ann", "RINGS") == "OK"
+
+    set_disk_fault(:ok)
+    wait(5s)
+    expect send("ann", "RINGS").ends_with("- ring 1 (ann, bo): waiting for ann, bo\nOK")
+  })
+}

@@ -1,6 +1,7 @@
 // Parses a line into a request.
 import ./fabric { Cut, Fabric, ListingId }
 import ./refusal { Refusal }
+import ./ring { RingId }
 import ./words { Name }
 
 pub const max_line_size = 1_024
@@ -16,7 +17,7 @@ pub type Request =
 
 pub type Change = have(Fabric, Cut) | need(Fabric, Cut, may_turn: Bool) | drop(ListingId)
 
-pub type Query = | list
+pub type Query = list | rings | show(RingId)
 
 pub const help = """
   - JOIN name password               become a member
@@ -25,6 +26,8 @@ pub const help = """
   - NEED color material WxL [turn]   ask for at least that size; with "turn", sideways will do
   - LIST                             see your pieces and needs
   - DROP number                      take one off your list
+  - RINGS                            see your open rings and your latest closed ones
+  - SHOW ring                        see who would hand what to whom
   - QUIT                             hang up
   OK
   """
@@ -48,6 +51,8 @@ pub fn parse(line: [u8]) -> Request {
     "NEED" => :change(parse_need(rest))
     "LIST" => if rest.is_empty() { :query(:list) } else { fail Refusal.usage }
     "DROP" => :change(:drop(parse_number(rest)))
+    "RINGS" => if rest.is_empty() { :query(:rings) } else { fail Refusal.usage }
+    "SHOW" => :query(:show(parse_number(rest)))
     "HELP" => :help
     "QUIT" => :quit
     "" => :blank

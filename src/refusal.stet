@@ -14,6 +14,7 @@ pub table Refusal | advice: Str {
   size            | "a size is WIDTHxLENGTH in inches, such as 18x22 or 2.5x42"
   missing         | "you have nothing with that number"
   many            | "you have too many of those listed, so DROP one first"
+  held            | "that's in an open ring, so REJECT the ring first"
   closed          | "that ring is closed"
   agreed          | "you've agreed to that ring already"
   full            | "the guild has no room for more members"

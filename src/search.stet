@@ -124,7 +124,7 @@ fn Search.ring_for(self, need_id: ListingId, owner: Name) -> List<Handover>? {
 // to meet `goal`.
 fn Search.finish(self, chosen: [Handover], giver: Seat, size: Int, goal: Want) -> List<Handover>? {
   if chosen.size == size - 1 {
-    return @choices(giver, [goal])
+    return @choices(giver, [copy goal])
       .map(last => chosen + [last])
       .first_where(handovers => not @rejected.has(terms_of(handovers)))
   }

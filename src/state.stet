@@ -3,6 +3,8 @@ import server/saved_state
 import server/store
 import ./fabric { ListingId, Need, Piece }
 import ./refusal { Refusal }
+import ./ring { Ring, RingId }
+import ./search { Market }
 import ./words { Name }
 
 pub const max_members = 1_000
@@ -11,7 +13,7 @@ pub const max_listings = 50  // A member may have this many pieces, and as many 
 data Member { password_hash: Text }
 
 pub type Item = piece(Piece) | need(Need)
-pub data Listing { item: Item }
+pub data Listing { item: Item, ring: RingId? = none }  // `ring` is the open ring that holds it.
 
 data ListingIndexes { owner: store.Index<Name> }
 
@@ -19,12 +21,21 @@ ListingIndexes is store.Indexes<ListingId, Listing> {
   fn add_keys(edit self, _id: ListingId, listing: Listing) { @owner.add(listing.item.owner()) }
 }
 
+data RingIndexes { member: store.Index<Name> }
+
+RingIndexes is store.Indexes<RingId, Ring> {
+  fn add_keys(edit self, _id: RingId, ring: Ring) {
+    for handover in ring.handovers { @member.add(handover.piece.owner) }
+  }
+}
+
 // The counters are rows, because a change to a plain field of State wakes every connection.
-type Counter = | listings
+type Counter = listings | rings | market_changes
 
 pub type State {
   members: store.Table<Name, Member> = store.Table(),
   listings: store.Table<ListingId, Listing, store.InMemory, ListingIndexes> = store.Table(),
+  rings: store.Table<RingId, Ring, store.InMemory, RingIndexes> = store.Table(),
   counters: store.Table<Text, Int> = store.Table(),
 }
 
@@ -38,7 +49,7 @@ pub State is saved_state.Stored {
 
 fn State.count(self, counter: Counter) -> Int { @counters.get(counter.name) else 0 }
 
-fn State.advance(edit self, counter: Counter) -> Int {
+fn State.advance(edit self, counter: Counter) -> ignorable Int {
   next = @count(counter) + 1
   @counters.put(counter.name, next)
   next
@@ -76,11 +87,76 @@ pub fn State.add_listing(edit self, item: Item) -> ListingId {
 
   id = @advance(:listings)
   @listings.insert(id, Listing { item })
+  @advance(:market_changes)
   id
 }
 
 pub fn State.drop_listing(edit self, member: Name, id: ListingId) {
   listing = @listings.get(id) else fail Refusal.missing
   if listing.item.owner() != member { fail Refusal.missing }
+  if listing.ring is not none { fail Refusal.held }
   @listings.remove(id)
+  @advance(:market_changes)
+}
+
+// This changes whenever `market` may have.
+pub fn State.market_version(self) -> Int { @count(:market_changes) }
+
+pub fn State.market(self) -> Market {
+  var market = Market {}
+  for row in @listings.all() {
+    listing = row.value()
+    if listing.ring is not none { continue }
+    match listing.item {
+      :piece(piece) => market.pieces.push((row.key(), piece))
+      :need(need) => market.needs.push((row.key(), need))
+    }
+  }
+
+  market
+}
+
+// ## Rings
+
+// To anyone who isn't in it, a ring looks like one that doesn't exist.
+pub fn State.ring_for(self, member: Name, id: RingId) -> Ring {
+  claim if succeeds { result.has_member(member) }
+
+  found = @rings.get(id) else fail Refusal.missing
+  if not found.has_member(member) { fail Refusal.missing }
+  found
+}
+
+// Returns all of a member's open rings and her `latest` rings of any kind, oldest first.
+pub fn State.rings_of(self, member: Name, latest: Size) -> List<(RingId, Ring)> {
+  var ids = @rings.all_with_key(it => it.member, member).reversed().limit(latest).keys()
+  ids.append(@listings_of(member).filter_map(((_, listing)) => listing.ring))
+  ids.sort()
+  ids.dedup()
+  @rings.get_all(ids)
+}
+
+// Opens a ring and holds its listings. Returns none if one of them has been taken or dropped.
+pub fn State.open_ring(edit self, proposed: Ring) -> RingId? {
+  require proposed.status is :open and proposed.agreed.is_empty()
+
+  for handover in proposed.handovers {
+    if @listings.get(handover.piece_id) != Listing { item: :piece(handover.piece) } { return none }
+    if @listings.get(handover.need_id) != Listing { item: :need(handover.need) } { return none }
+  }
+
+  id = @advance(:rings)
+  @rings.insert(id, proposed)
+  @set_holder(proposed, id)
+  id
+}
+
+// Marks a ring's pieces and needs as held by the ring `holder`, or as free.
+fn State.set_holder(edit self, ring: Ring, holder: RingId?) {
+  for handover in ring.handovers {
+    @listings.put(handover.piece_id, Listing { item: :piece(handover.piece), ring: holder })
+    @listings.put(handover.need_id, Listing { item: :need(handover.need), ring: holder })
+  }
+
+  @advance(:market_changes)
 }

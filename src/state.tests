@@ -1,0 +1,48 @@
+import ./matcher
+import ./samples { need, piece }
+import ./search
+
+// Ann and Bo can swap, and Cy could take Bo's place. Their pieces are listings 1, 3 and 5.
+fn three_quilters() -> State {
+  var state = State {}
+  for item in [
+    Item.piece(piece("ann", "red")),
+    :need(need("ann", "blue")),
+    :piece(piece("bo", "blue")),
+    :need(need("bo", "red")),
+    :piece(piece("cy", "blue")),
+    :need(need("cy", "red")),
+  ] {
+    _ = state.add_listing(item)
+  }
+
+  state
+}
+
+fn State.best_ring(self) -> Ring {
+  Ring.of(search.find_rings(@market(), 1)[0]) else panic("that's a ring")
+}
+
+test "a ring that was found earlier isn't opened once a listing in it has been dropped" {
+  var state = three_quilters()
+  proposed = state.best_ring()
+  state.drop_listing("bo", each(3, 4))
+  expect state.open_ring(proposed) is none
+  expect state.listings_of("ann").all(((_, listing)) => listing.ring is none)
+}
+
+test "a piece that's in an open ring can't be put in another, or dropped" {
+  var state = three_quilters(), without_bo = three_quilters()
+  without_bo.drop_listing("bo", 3)
+  expect state.open_ring(state.best_ring()) == 1
+  expect state.open_ring(without_bo.best_ring()) is none
+  expect state.drop_listing("ann", each(1, 2)) fails :held
+}
+
+test "a proposal that's out of date holds back the ones after it" {
+  var state = three_quilters()
+  with_bo = state.best_ring()
+  state.drop_listing("bo", 3)
+  matcher.open_rings(edit state, [with_bo.handovers, state.best_ring().handovers])
+  expect state.rings.size() == 0
+}

@@ -1,0 +1,33 @@
+// How listings and rings are put into words.
+import ./fabric { ListingId }
+import ./ring { Handover, Ring, RingId }
+import ./state { Listing }
+
+pub fn listing_line(id: ListingId, listing: Listing) -> Text {
+  held = if listing.ring is some(ring_id) { " (in ring {ring_id})" } else { "" }
+  match listing.item {
+    :piece(piece) => "piece {id}: {piece.text()}{held}"
+    :need(need) => "need {id}: {need.text()}{held}"
+  }
+}
+
+pub fn status_line(id: RingId, ring: Ring) -> Text {
+  members = ring.members()
+  status = match ring.status {
+    :open => "waiting for {members.filter(name => not ring.agreed.has(name)).join(", ")}"
+    :swapped => "swapped"
+    :rejected(by) => "rejected by {by}"
+  }
+
+  "ring {id} ({members.join(", ")}): {status}"
+}
+
+pub fn handover_lines(id: RingId, ring: Ring) -> List<Text> {
+  ring.handovers.map(handover => "ring {id}: {handover_text(handover)}")
+}
+
+fn handover_text(handover: Handover) -> Text {
+  Handover { piece_id, piece, need_id, need } = handover
+  turned = if piece.cut.covers(need.smallest) { "" } else { ", turned sideways" }
+  "{piece.owner} hands {need.owner} {piece.text()} (piece {piece_id} for need {need_id}{turned})"
+}

@@ -8,19 +8,28 @@ import ./words { Name }
 
 const rings_listed = 50
 
-pub fn apply(edit state: State, member: Name, change: Change) -> Text {
+// `printed` is for the server's own output, once the change is saved.
+pub data Outcome { reply: Text = "OK", printed: List<Text> = [] }
+
+pub fn apply(edit state: State, member: Name, change: Change) -> Outcome {
   match change {
-    :have(fabric, cut) =>
-      "OK piece {state.add_listing(:piece(Piece { owner: member, fabric, cut }))}"
+    :have(fabric, cut) => {
+      id = state.add_listing(:piece(Piece { owner: member, fabric, cut }))
+      return Outcome { reply: "OK piece {id}" }
+    }
     :need(fabric, smallest, may_turn) => {
-      need = Need { owner: member, fabric, smallest, may_turn }
-      "OK need {state.add_listing(:need(need))}"
+      id = state.add_listing(:need(Need { owner: member, fabric, smallest, may_turn }))
+      return Outcome { reply: "OK need {id}" }
     }
-    :drop(id) => {
-      state.drop_listing(member, id)
-      "OK"
+    :drop(id) => state.drop_listing(member, id)
+    :agree(id) => {
+      ring = state.agree(member, id)
+      if ring.status is :swapped { return Outcome { printed: wording.handover_lines(id, ring) } }
     }
+    :reject(id) => state.reject(member, id)
   }
+
+  Outcome {}
 }
 
 pub fn answer(state: State, member: Name, query: Query) -> Text {

@@ -154,6 +154,11 @@ test "a listing that can't be saved is refused" {
 
 // ## Finding rings
 
+// Returns the reply to a command, without any news that came with it.
+fn ask(connection: Str, line: Str) -> Text {
+  send(connection, line).lines().filter(each => not each.starts_with("* ")).join("\n")
+}
+
 // Has a new member list one piece of cotton and one need.
 fn trade(name: Str, has: Str, needs: Str) {
   join(name)
@@ -200,5 +205,85 @@ test "a ring that couldn't be saved is opened once the disk has room" {
     set_disk_fault(:ok)
     wait(5s)
     expect send("ann", "RINGS").ends_with("- ring 1 (ann, bo): waiting for ann, bo\nOK")
+  })
+}
+
+// ## Answering
+
+// Opens ring 1, between Ann and Bo.
+fn open_pair() {
+  trade("ann", "red", "blue")
+  trade("bo", "blue", "red")
+  wait(2s)
+}
+
+test "a swap waits for everyone, and then takes its pieces and needs off the lists" {
+  with_server(() => {
+    open_pair()
+    join("di")
+    expect ask("di", each("AGREE 1", "REJECT 1")) == Refusal.missing.line()
+    expect ask("ann", "AGREE 1") == "OK"
+    expect ask("ann", "AGREE 1") == Refusal.agreed.line()
+    expect ask("ann", "DROP 1") == Refusal.held.line()
+    expect ask("bo", "RINGS") == "- ring 1 (ann, bo): waiting for bo\nOK"
+
+    expect ask("bo", "AGREE 1") == "OK"
+    expect ask("ann", "RINGS") == "- ring 1 (ann, bo): swapped\nOK"
+    expect ask("ann", "REJECT 1") == Refusal.closed.line()
+    for name in ["ann", "bo"] { expect ask(name, "LIST") == "OK" }
+  })
+}
+
+test "a rejected ring doesn't come back after a restart or a new listing, but a changed one does" {
+  with_server(() => {
+    open_pair()
+    expect ask("bo", "REJECT 1") == "OK"
+    power_loss()
+    start([])
+    _ = log_in("again", "ann")
+    _ = send("again", "DROP 1\nDROP 2\nHAVE red cotton 10x20\nNEED blue cotton 9x9 turn")
+    wait(2s)
+    expect ask("again", "RINGS") == "- ring 1 (ann, bo): rejected by bo\nOK"
+
+    expect ask("again", "HAVE red cotton 11x20") == "OK piece 7"
+    wait(2s)
+    expect ask("again", "SHOW 2").contains("ann hands bo red cotton 11x20")
+  })
+}
+
+test "after a rejection, the piece goes to whoever has waited longest" {
+  with_server(() => {
+    open_pair()
+    for name in ["cy", "di"] { trade(name, "blue", "red") }
+    expect ask("bo", "REJECT 1") == "OK"
+    wait(2s)
+    expect ask("cy", "RINGS") == "- ring 2 (ann, cy): waiting for ann, cy\nOK"
+    expect ask("di", "RINGS") == "OK"
+  })
+}
+
+test "when the last agreement and a rejection come at once, exactly one counts" {
+  with_server(() => {
+    open_pair()
+    expect ask("ann", "AGREE 1") == "OK"
+    (agreed, rejected) =
+      simulate(only: [], () => tasks.all(() => ask("bo", "AGREE 1"), () => ask("ann", "REJECT 1")))
+    expect [agreed, rejected].sorted() == [Refusal.closed.line(), "OK"]
+    expect ask("bo", "RINGS").contains(if agreed == "OK" { "swapped" } else { "rejected by ann" })
+    expect (ask("bo", "LIST") == "OK") == (agreed == "OK")
+  })
+}
+
+test "whatever fails, a swap happens whole or not at all, and a confirmed one is kept" {
+  with_server(() => {
+    open_pair()
+    expect ask("ann", "AGREE 1") == "OK"
+    reply = simulate(() => ask("bo", "AGREE 1"))
+
+    _ = log_in("reader", "ann")
+    seen = (ask("reader", "RINGS"), ask("reader", "LIST").count("(in ring 1)"))
+    was_saved = seen == ("- ring 1 (ann, bo): swapped\nOK", 0)
+    was_dropped = seen == ("- ring 1 (ann, bo): waiting for bo\nOK", 2)
+    expect was_saved or (was_dropped and reply != "OK")
   })
 }

@@ -15,7 +15,12 @@ pub type Request =
   | change(Change)
   | query(Query)
 
-pub type Change = have(Fabric, Cut) | need(Fabric, Cut, may_turn: Bool) | drop(ListingId)
+pub type Change =
+  | have(Fabric, Cut)
+  | need(Fabric, Cut, may_turn: Bool)
+  | drop(ListingId)
+  | agree(RingId)
+  | reject(RingId)
 
 pub type Query = list | rings | show(RingId)
 
@@ -28,6 +33,8 @@ pub const help = """
   - DROP number                      take one off your list
   - RINGS                            see your open rings and your latest closed ones
   - SHOW ring                        see who would hand what to whom
+  - AGREE ring                       say yes; the swap is made when everyone has
+  - REJECT ring                      say no; that ring won't be proposed again
   - QUIT                             hang up
   OK
   """
@@ -53,6 +60,8 @@ pub fn parse(line: [u8]) -> Request {
     "DROP" => :change(:drop(parse_number(rest)))
     "RINGS" => if rest.is_empty() { :query(:rings) } else { fail Refusal.usage }
     "SHOW" => :query(:show(parse_number(rest)))
+    "AGREE" => :change(:agree(parse_number(rest)))
+    "REJECT" => :change(:reject(parse_number(rest)))
     "HELP" => :help
     "QUIT" => :quit
     "" => :blank

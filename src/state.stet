@@ -21,11 +21,13 @@ ListingIndexes is store.Indexes<ListingId, Listing> {
   fn add_keys(edit self, _id: ListingId, listing: Listing) { @owner.add(listing.item.owner()) }
 }
 
-data RingIndexes { member: store.Index<Name> }
+// A rejected ring is filed in `rejected` under its first giver.
+data RingIndexes { member: store.Index<Name>, rejected: store.Index<Name> }
 
 RingIndexes is store.Indexes<RingId, Ring> {
   fn add_keys(edit self, _id: RingId, ring: Ring) {
     for handover in ring.handovers { @member.add(handover.piece.owner) }
+    if ring.status is :rejected(_) { @rejected.add(ring.handovers[0].piece.owner) }
   }
 }
 
@@ -113,6 +115,7 @@ pub fn State.market(self) -> Market {
     }
   }
 
+  market.rejected = @rings.all_by(it => it.rejected).map(row => row.value().handovers)
   market
 }
 
@@ -136,7 +139,18 @@ pub fn State.rings_of(self, member: Name, latest: Size) -> List<(RingId, Ring)> 
   @rings.get_all(ids)
 }
 
-// Opens a ring and holds its listings. Returns none if one of them has been taken or dropped.
+fn State.was_rejected(self, proposed: Ring) -> Bool {
+  for handover in proposed.handovers {
+    for row in @rings.all_with_key(it => it.rejected, handover.piece.owner) {
+      if proposed.repeats(row.value()) { return true }
+    }
+  }
+
+  false
+}
+
+// Opens a ring and holds its listings. Returns none if one of them has been taken or dropped, or if
+// the ring has been rejected before.
 pub fn State.open_ring(edit self, proposed: Ring) -> RingId? {
   require proposed.status is :open and proposed.agreed.is_empty()
 
@@ -145,10 +159,35 @@ pub fn State.open_ring(edit self, proposed: Ring) -> RingId? {
     if @listings.get(handover.need_id) != Listing { item: :need(handover.need) } { return none }
   }
 
+  if @was_rejected(proposed) { return none }
+
   id = @advance(:rings)
   @rings.insert(id, proposed)
   @set_holder(proposed, id)
   id
+}
+
+// Returns the ring as it now stands. Once it's swapped, its pieces and needs are gone.
+pub fn State.agree(edit self, member: Name, id: RingId) -> Ring {
+  var answered = @ring_for(member, id)
+  answered.agree(member)
+  @rings.put(id, answered)
+  if answered.status is :swapped {
+    for handover in answered.handovers {
+      @listings.remove(handover.piece_id)
+      @listings.remove(handover.need_id)
+    }
+  }
+
+  answered
+}
+
+// The ring's listings keep their numbers, so nobody loses her place in line.
+pub fn State.reject(edit self, member: Name, id: RingId) {
+  var answered = @ring_for(member, id)
+  answered.reject(member)
+  @rings.put(id, answered)
+  @set_holder(answered, none)
 }
 
 // Marks a ring's pieces and needs as held by the ring `holder`, or as free.

@@ -46,3 +46,25 @@ test "a proposal that's out of date holds back the ones after it" {
   matcher.open_rings(edit state, [with_bo.handovers, state.best_ring().handovers])
   expect state.rings.size() == 0
 }
+
+test "a ring that was found earlier isn't opened once it has been rejected" {
+  var state = three_quilters()
+  proposed = state.best_ring()
+  expect state.open_ring(proposed) == 1
+  state.reject(each("ann", "bo"), 1)
+  expect state.open_ring(proposed) is none
+  expect state.best_ring().members() == ["ann", "cy"]
+}
+
+test "an open ring is listed however many newer ones there are" {
+  var state = three_quilters()
+  _ = state.open_ring(state.best_ring())
+  for item in [Item.piece(piece("ann", "red")), :need(need("ann", "blue"))] {
+    _ = state.add_listing(item)
+  }
+
+  _ = state.open_ring(state.best_ring())
+  state.reject("cy", 2)
+  expect state.rings_of("ann", 1).map(((id, _)) => id) == [1, 2]
+  expect state.rings_of("ann", 0).map(((id, _)) => id) == [1]
+}

@@ -48,9 +48,13 @@ pub fn handle_connection(edit connection: listener.Connection) {
 
 fn save(member: Name, change: protocol.Change) -> Text {
   if not rate.spend(change_rate, member, 1) { fail Refusal.slow }
-  refusal.on_failure(() => {
+  outcome = refusal.on_failure(() => {
     database.change(rules.no_caller(), (state, _) => commands.apply(edit state, member, change))
   })
+
+  for line in outcome.printed { Console.print(line) }
+
+  outcome.reply
 }
 
 pub fn send_goodbye(socket: net.Conn, reason: listener.EndReason) {

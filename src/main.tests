@@ -1,6 +1,8 @@
 // These tests run the real main on a simulated network, disk and clock.
 import tasks
-import server/scenarios { power_loss, set_disk_fault, start, wait, write_bytes }
+import server/scenarios {
+  checkpoint, close, power_loss, send_sigterm, set_disk_fault, start, wait, write_bytes,
+}
 import ./refusal { Refusal }
 
 with scenarios
@@ -14,7 +16,10 @@ fn exchange(connection: Str, text: Str) -> Text {
   write_bytes(connection, text, 2s).bytes().utf8_lossy().trim_end()
 }
 
-fn send(connection: Str, line: Str) -> Text { exchange(connection, "{line}\n") }
+// Returns the reply to a command, without any news that came with it.
+fn send(connection: Str, line: Str) -> Text {
+  exchange(connection, "{line}\n").lines().filter(each => not each.starts_with("* ")).join("\n")
+}
 
 fn dial(connection: Str) {
   expect exchange(connection, "").starts_with("Fabric Swap Circles")
@@ -154,11 +159,6 @@ test "a listing that can't be saved is refused" {
 
 // ## Finding rings
 
-// Returns the reply to a command, without any news that came with it.
-fn ask(connection: Str, line: Str) -> Text {
-  send(connection, line).lines().filter(each => not each.starts_with("* ")).join("\n")
-}
-
 // Has a new member list one piece of cotton and one need.
 fn trade(name: Str, has: Str, needs: Str) {
   join(name)
@@ -221,33 +221,33 @@ test "a swap waits for everyone, and then takes its pieces and needs off the lis
   with_server(() => {
     open_pair()
     join("di")
-    expect ask("di", each("AGREE 1", "REJECT 1")) == Refusal.missing.line()
-    expect ask("ann", "AGREE 1") == "OK"
-    expect ask("ann", "AGREE 1") == Refusal.agreed.line()
-    expect ask("ann", "DROP 1") == Refusal.held.line()
-    expect ask("bo", "RINGS") == "- ring 1 (ann, bo): waiting for bo\nOK"
+    expect send("di", each("AGREE 1", "REJECT 1")) == Refusal.missing.line()
+    expect send("ann", "AGREE 1") == "OK"
+    expect send("ann", "AGREE 1") == Refusal.agreed.line()
+    expect send("ann", "DROP 1") == Refusal.held.line()
+    expect send("bo", "RINGS") == "- ring 1 (ann, bo): waiting for bo\nOK"
 
-    expect ask("bo", "AGREE 1") == "OK"
-    expect ask("ann", "RINGS") == "- ring 1 (ann, bo): swapped\nOK"
-    expect ask("ann", "REJECT 1") == Refusal.closed.line()
-    for name in ["ann", "bo"] { expect ask(name, "LIST") == "OK" }
+    expect send("bo", "AGREE 1") == "OK"
+    expect send("ann", "RINGS") == "- ring 1 (ann, bo): swapped\nOK"
+    expect send("ann", "REJECT 1") == Refusal.closed.line()
+    for name in ["ann", "bo"] { expect send(name, "LIST") == "OK" }
   })
 }
 
 test "a rejected ring doesn't come back after a restart or a new listing, but a changed one does" {
   with_server(() => {
     open_pair()
-    expect ask("bo", "REJECT 1") == "OK"
+    expect send("bo", "REJECT 1") == "OK"
     power_loss()
     start([])
     _ = log_in("again", "ann")
     _ = send("again", "DROP 1\nDROP 2\nHAVE red cotton 10x20\nNEED blue cotton 9x9 turn")
     wait(2s)
-    expect ask("again", "RINGS") == "- ring 1 (ann, bo): rejected by bo\nOK"
+    expect send("again", "RINGS") == "- ring 1 (ann, bo): rejected by bo\nOK"
 
-    expect ask("again", "HAVE red cotton 11x20") == "OK piece 7"
+    expect send("again", "HAVE red cotton 11x20") == "OK piece 7"
     wait(2s)
-    expect ask("again", "SHOW 2").contains("ann hands bo red cotton 11x20")
+    expect send("again", "SHOW 2").contains("ann hands bo red cotton 11x20")
   })
 }
 
@@ -255,35 +255,107 @@ test "after a rejection, the piece goes to whoever has waited longest" {
   with_server(() => {
     open_pair()
     for name in ["cy", "di"] { trade(name, "blue", "red") }
-    expect ask("bo", "REJECT 1") == "OK"
+    expect send("bo", "REJECT 1") == "OK"
     wait(2s)
-    expect ask("cy", "RINGS") == "- ring 2 (ann, cy): waiting for ann, cy\nOK"
-    expect ask("di", "RINGS") == "OK"
+    expect send("cy", "RINGS") == "- ring 2 (ann, cy): waiting for ann, cy\nOK"
+    expect send("di", "RINGS") == "OK"
   })
 }
 
 test "when the last agreement and a rejection come at once, exactly one counts" {
   with_server(() => {
     open_pair()
-    expect ask("ann", "AGREE 1") == "OK"
-    (agreed, rejected) =
-      simulate(only: [], () => tasks.all(() => ask("bo", "AGREE 1"), () => ask("ann", "REJECT 1")))
+    expect send("ann", "AGREE 1") == "OK"
+    (agreed, rejected) = simulate(
+      only: [],
+      () => tasks.all(() => send("bo", "AGREE 1"), () => send("ann", "REJECT 1")),
+    )
     expect [agreed, rejected].sorted() == [Refusal.closed.line(), "OK"]
-    expect ask("bo", "RINGS").contains(if agreed == "OK" { "swapped" } else { "rejected by ann" })
-    expect (ask("bo", "LIST") == "OK") == (agreed == "OK")
+    expect send("bo", "RINGS").contains(if agreed == "OK" { "swapped" } else { "rejected by ann" })
+    expect (send("bo", "LIST") == "OK") == (agreed == "OK")
   })
 }
 
 test "whatever fails, a swap happens whole or not at all, and a confirmed one is kept" {
   with_server(() => {
     open_pair()
-    expect ask("ann", "AGREE 1") == "OK"
-    reply = simulate(() => ask("bo", "AGREE 1"))
+    expect send("ann", "AGREE 1") == "OK"
+    reply = simulate(() => send("bo", "AGREE 1"))
 
     _ = log_in("reader", "ann")
-    seen = (ask("reader", "RINGS"), ask("reader", "LIST").count("(in ring 1)"))
+    seen = (send("reader", "RINGS"), send("reader", "LIST").count("(in ring 1)"))
     was_saved = seen == ("- ring 1 (ann, bo): swapped\nOK", 0)
     was_dropped = seen == ("- ring 1 (ann, bo): waiting for bo\nOK", 2)
     expect was_saved or (was_dropped and reply != "OK")
+  })
+}
+
+// ## News
+
+const pair_handovers = """
+  * ring 1: ann hands bo red cotton 10x20 (piece 1 for need 4)
+  * ring 1: bo hands ann blue cotton 10x20 (piece 3 for need 2)
+  """
+
+const pair_proposed = "* ring 1: proposed, so AGREE 1 or REJECT 1\n{pair_handovers}"
+const pair_swapped = "* ring 1: everyone has agreed, so it's a swap\n{pair_handovers}"
+
+fn listen(connection: Str) -> Text { exchange(connection, "") }
+
+// Logs in on a new connection, and returns the news that was waiting.
+fn news_at_login(connection: Str, name: Str) -> Text {
+  dial(connection)
+  text = exchange(connection, "LOGIN {name} flying geese\n")
+  (text.strip_prefix("OK welcome, {name}") else panic("the login failed")).trim()
+}
+
+test "a ring's members, and nobody else, hear of each step as it happens" {
+  with_server(() => {
+    join("di")
+    open_pair()
+    for name in ["ann", "bo"] { expect listen(name) == pair_proposed }
+    expect exchange("ann", "AGREE 1\n") == "OK\n* ring 1: ann agrees"
+    expect listen("bo") == "* ring 1: ann agrees"
+
+    expect exchange("bo", "AGREE 1\n") == "OK\n* ring 1: bo agrees\n{pair_swapped}"
+    expect listen("ann") == "* ring 1: bo agrees\n{pair_swapped}"
+    expect listen("di") == ""
+  })
+}
+
+test "a member who was away hears what she missed, until she shows that she's there" {
+  with_server(() => {
+    open_pair()
+    expect send("ann", "QUIT") == "BYE"
+    expect send("bo", "REJECT 1") == "OK"
+    power_loss()
+    start([])
+
+    missed = "* ring 1: bo rejects it, so its pieces and needs are free again"
+    expect news_at_login("dropped", "ann") == missed
+    close("dropped")
+    expect news_at_login("second", "ann") == missed
+    expect send("second", "QUIT") == "BYE"
+    expect news_at_login("third", "ann") == ""
+  })
+}
+
+test "a member with two connections hears the news on both" {
+  with_server(() => {
+    open_pair()
+    expect news_at_login("phone", "ann") == pair_proposed
+    expect send("ann", "AGREE 1") == "OK"
+    expect listen("phone") == "* ring 1: ann agrees"
+  })
+}
+
+test "a shutdown says goodbye to a waiting member, and doesn't wait for her" {
+  with_server(() => {
+    join("ann")
+    since = checkpoint()
+    send_sigterm()
+    expect since.exit_codes() == [0]
+    expect checkpoint().at - since.at < 1000
+    expect listen("ann") == "BYE the server is stopping"
   })
 }

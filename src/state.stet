@@ -4,6 +4,7 @@ import server/store
 import ./fabric { ListingId, Need, Piece }
 import ./refusal { Refusal }
 import ./ring { Ring, RingId }
+import ./rooms { Rooms }
 import ./search { Market }
 import ./words { Name }
 
@@ -38,6 +39,7 @@ pub type State {
   members: store.Table<Name, Member> = store.Table(),
   listings: store.Table<ListingId, Listing, store.InMemory, ListingIndexes> = store.Table(),
   rings: store.Table<RingId, Ring, store.InMemory, RingIndexes> = store.Table(),
+  pub rooms: Rooms = Rooms(),
   counters: store.Table<Text, Int> = store.Table(),
 }
 
@@ -164,6 +166,7 @@ pub fn State.open_ring(edit self, proposed: Ring) -> RingId? {
   id = @advance(:rings)
   @rings.insert(id, proposed)
   @set_holder(proposed, id)
+  @rooms.post(id, proposed, :opened)
   id
 }
 
@@ -172,7 +175,9 @@ pub fn State.agree(edit self, member: Name, id: RingId) -> Ring {
   var answered = @ring_for(member, id)
   answered.agree(member)
   @rings.put(id, answered)
+  @rooms.post(id, answered, :agreed(member))
   if answered.status is :swapped {
+    @rooms.post(id, answered, :swapped)
     for handover in answered.handovers {
       @listings.remove(handover.piece_id)
       @listings.remove(handover.need_id)
@@ -188,6 +193,7 @@ pub fn State.reject(edit self, member: Name, id: RingId) {
   answered.reject(member)
   @rings.put(id, answered)
   @set_holder(answered, none)
+  @rooms.post(id, answered, :rejected(member))
 }
 
 // Marks a ring's pieces and needs as held by the ring `holder`, or as free.

@@ -7,6 +7,7 @@ import server/rate
 import server/rules
 import ./commands
 import ./door
+import ./news
 import ./protocol
 import ./refusal { Refusal }
 import ./state { database }
@@ -28,9 +29,9 @@ pub fn handle_connection(edit connection: listener.Connection) {
   // A member may only listen, for days. TCP keepalive drops a dead connection.
   connection.read_timeout = options.idle_timeout
   connection.idle_timeout = forever
+  var feed = news.Feed(member)
   loop {
-    connection.mark_idle()
-    line = connection.read_line(protocol.max_line_size)
+    line = feed.read_line(edit connection)
     reply = match protocol.parse(line) {
       :query(query) => commands.answer(database.state(), member, query)
       :change(change) => save(member, change)

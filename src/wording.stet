@@ -1,6 +1,7 @@
-// How listings and rings are put into words.
+// How listings, rings and news are put into words.
 import ./fabric { ListingId }
 import ./ring { Handover, Ring, RingId }
+import ./rooms { Post }
 import ./state { Listing }
 
 pub fn listing_line(id: ListingId, listing: Listing) -> Text {
@@ -30,4 +31,14 @@ fn handover_text(handover: Handover) -> Text {
   Handover { piece_id, piece, need_id, need } = handover
   turned = if piece.cut.covers(need.smallest) { "" } else { ", turned sideways" }
   "{piece.owner} hands {need.owner} {piece.text()} (piece {piece_id} for need {need_id}{turned})"
+}
+
+pub fn news_lines(post: Post, ring: Ring) -> List<Text> {
+  id = post.ring
+  match post.event {
+    :opened => ["ring {id}: proposed, so AGREE {id} or REJECT {id}"] + handover_lines(id, ring)
+    :agreed(by) => ["ring {id}: {by} agrees"]
+    :rejected(by) => ["ring {id}: {by} rejects it, so its pieces and needs are free again"]
+    :swapped => ["ring {id}: everyone has agreed, so it's a swap"] + handover_lines(id, ring)
+  }
 }

@@ -1,0 +1,50 @@
+// Each ring's room: what has happened in it, and how much of that each member has been told.
+import server/store
+import ./ring { Ring, RingId }
+import ./words { Name }
+
+pub type PostId = Int  // Posts are numbered from 1, across all rooms.
+
+pub type Event = opened | agreed(by: Name) | rejected(by: Name) | swapped
+pub data Post { ring: RingId, readers: List<Name>, event: Event }
+
+data PostIndexes { reader: store.Index<(Name, PostId)> }
+
+PostIndexes is store.Indexes<PostId, Post> {
+  fn add_keys(edit self, id: PostId, post: Post) {
+    for name in post.readers { @reader.add((name, id)) }
+  }
+}
+
+// A member's latest post, and the latest that she's known to have been told.
+pub data Inbox { latest: PostId = 0, told: PostId = 0 }
+
+pub type Rooms {
+  posts: store.Table<PostId, Post, store.InMemory, PostIndexes> = store.Table(),
+  inboxes: store.Table<Name, Inbox> = store.Table(),
+}
+
+pub Rooms is store.Tables
+
+pub fn Rooms.new() -> Rooms { Rooms {} }
+
+pub fn Rooms.inbox(self, member: Name) -> Inbox { @inboxes.get(member) else Inbox {} }
+
+pub fn Rooms.post(edit self, ring_id: RingId, ring: Ring, event: Event) {
+  id = (@posts.all().reversed().limit(1).keys().first() else 0) + 1
+  readers = ring.members()
+  for reader in readers { @inboxes.put(reader, Inbox { ..@inbox(reader), latest: id }) }
+
+  @posts.insert(id, Post { ring: ring_id, readers, event })
+}
+
+// Returns the first `limit` of a member's posts that come after `last`.
+pub fn Rooms.posts_after(self, member: Name, last: PostId, limit: Size) -> List<(PostId, Post)> {
+  @posts.all_by(it => it.reader).under(member).after((member, last)).limit(limit).to_list()
+}
+
+// She may have two connections, so the other one may have got further.
+pub fn Rooms.mark_told(edit self, member: Name, last: PostId) {
+  inbox = @inbox(member)
+  if last > inbox.told { @inboxes.put(member, Inbox { ..inbox, told: last }) }
+}

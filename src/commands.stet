@@ -27,6 +27,7 @@ pub fn apply(edit state: State, member: Name, change: Change) -> Outcome {
       if ring.status is :swapped { return Outcome { printed: wording.handover_lines(id, ring) } }
     }
     :reject(id) => state.reject(member, id)
+    :say(id, message) => state.say(member, id, message)
   }
 
   Outcome {}
@@ -39,7 +40,8 @@ pub fn answer(state: State, member: Name, query: Query) -> Text {
       state.rings_of(member, rings_listed).map(((id, ring)) => wording.status_line(id, ring))
     :show(id) => {
       ring = state.ring_for(member, id)
-      [wording.status_line(id, ring)] + wording.handover_lines(id, ring)
+      said = state.rooms.conversation(id).flat_map(post => wording.news_lines(post, ring))
+      [wording.status_line(id, ring)] + wording.handover_lines(id, ring) + said
     }
   }
 

@@ -2,7 +2,7 @@
 import ./fabric { Cut, Fabric, ListingId }
 import ./refusal { Refusal }
 import ./ring { RingId }
-import ./words { Name }
+import ./words { Message, Name }
 
 pub const max_line_size = 1_024
 
@@ -21,6 +21,7 @@ pub type Change =
   | drop(ListingId)
   | agree(RingId)
   | reject(RingId)
+  | say(RingId, Message)
 
 pub type Query = list | rings | show(RingId)
 
@@ -32,7 +33,8 @@ pub const help = """
   - LIST                             see your pieces and needs
   - DROP number                      take one off your list
   - RINGS                            see your open rings and your latest closed ones
-  - SHOW ring                        see who would hand what to whom
+  - SHOW ring                        see who would hand what to whom, and what's been said
+  - SAY ring message                 talk to the others in it
   - AGREE ring                       say yes; the swap is made when everyone has
   - REJECT ring                      say no; that ring won't be proposed again
   - QUIT                             hang up
@@ -60,6 +62,10 @@ pub fn parse(line: [u8]) -> Request {
     "DROP" => :change(:drop(parse_number(rest)))
     "RINGS" => if rest.is_empty() { :query(:rings) } else { fail Refusal.usage }
     "SHOW" => :query(:show(parse_number(rest)))
+    "SAY" => {
+      (number, message) = first_word(rest)
+      :change(:say(parse_number(number), Message.of(message) else fail Refusal.message))
+    }
     "AGREE" => :change(:agree(parse_number(rest)))
     "REJECT" => :change(:reject(parse_number(rest)))
     "HELP" => :help
@@ -116,6 +122,11 @@ expect parse(
 
 expect parse("HAVE red! cotton 5x9") fails :word
 expect parse("HAVE red cotton big") fails :size
+expect parse("SAY 3 Tuesday,  café?") == :change(:say(3, "Tuesday,  café?"))
+
+expect parse(
+  each("SAY 3", "SAY 3 a\r* ring 3: bo agrees", "SAY 3 {"a".repeat(501)}")
+) fails :message
 
 test "no line makes the parser panic" (line: List<u8>) {
   _ = parse(line) catch _ { return }

@@ -12,6 +12,7 @@ pub table Refusal | advice: Str {
   already         | "you're logged in already"
   word            | "a color or a material is one short word of letters, digits and hyphens"
   size            | "a size is WIDTHxLENGTH in inches, such as 18x22 or 2.5x42"
+  message         | "a message is 1 to 500 bytes of plain text"
   missing         | "you have nothing with that number"
   many            | "you have too many of those listed, so DROP one first"
   held            | "that's in an open ring, so REJECT the ring first"

@@ -1,18 +1,30 @@
-// Each ring's room: what has happened in it, and how much of that each member has been told.
+// Each ring's room: what has happened and been said in it, and how much of that each member has
+// been told.
 import server/store
 import ./ring { Ring, RingId }
-import ./words { Name }
+import ./words { Message, Name }
+
+// Her older messages are forgotten. So a flood of talk can only push out its own author's words.
+const messages_kept_per_member = 200
 
 pub type PostId = Int  // Posts are numbered from 1, across all rooms.
 
-pub type Event = opened | agreed(by: Name) | rejected(by: Name) | swapped
+pub type Event = opened | agreed(by: Name) | rejected(by: Name) | swapped | said(by: Name, Message)
 pub data Post { ring: RingId, readers: List<Name>, event: Event }
 
-data PostIndexes { reader: store.Index<(Name, PostId)> }
+data PostIndexes {
+  reader: store.Index<(Name, PostId)>,
+  author: store.Index<Name>,
+  conversation: store.Index<RingId>,
+}
 
 PostIndexes is store.Indexes<PostId, Post> {
   fn add_keys(edit self, id: PostId, post: Post) {
     for name in post.readers { @reader.add((name, id)) }
+    if post.event is :said(author, _) {
+      @author.add(author)
+      @conversation.add(post.ring)
+    }
   }
 }
 
@@ -36,6 +48,15 @@ pub fn Rooms.post(edit self, ring_id: RingId, ring: Ring, event: Event) {
   for reader in readers { @inboxes.put(reader, Inbox { ..@inbox(reader), latest: id }) }
 
   @posts.insert(id, Post { ring: ring_id, readers, event })
+  if event is :said(author, _)
+      and @posts.count_by(it => it.author, author) > messages_kept_per_member {
+    @posts.remove(@posts.all_with_key(it => it.author, author).limit(1).keys()[0])
+  }
+}
+
+// Returns what has been said in a ring's room, oldest first.
+pub fn Rooms.conversation(self, ring_id: RingId) -> List<Post> {
+  @posts.all_with_key(it => it.conversation, ring_id).values()
 }
 
 // Returns the first `limit` of a member's posts that come after `last`.

@@ -6,7 +6,7 @@ import ./refusal { Refusal }
 import ./ring { Ring, RingId }
 import ./rooms { Rooms }
 import ./search { Market }
-import ./words { Name }
+import ./words { Message, Name }
 
 pub const max_members = 1_000
 pub const max_listings = 50  // A member may have this many pieces, and as many needs.
@@ -194,6 +194,13 @@ pub fn State.reject(edit self, member: Name, id: RingId) {
   @rings.put(id, answered)
   @set_holder(answered, none)
   @rooms.post(id, answered, :rejected(member))
+}
+
+// A room stays open after its swap, so that its members can arrange to meet.
+pub fn State.say(edit self, member: Name, id: RingId, message: Message) {
+  room = @ring_for(member, id)
+  if room.status is :rejected(_) { fail Refusal.closed }
+  @rooms.post(id, room, :said(member, message))
 }
 
 // Marks a ring's pieces and needs as held by the ring `holder`, or as free.

@@ -39,6 +39,7 @@ pub fn news_lines(post: Post, ring: Ring) -> List<Text> {
     :opened => ["ring {id}: proposed, so AGREE {id} or REJECT {id}"] + handover_lines(id, ring)
     :agreed(by) => ["ring {id}: {by} agrees"]
     :rejected(by) => ["ring {id}: {by} rejects it, so its pieces and needs are free again"]
+    :said(by, message) => ["ring {id}: {by} says: {message}"]
     :swapped => ["ring {id}: everyone has agreed, so it's a swap"] + handover_lines(id, ring)
   }
 }

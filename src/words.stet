@@ -3,6 +3,7 @@ import unicode
 
 pub type Name = Text where is_name(it)
 pub type Word = Text where is_word(it)  // a color or a material
+pub type Message = Text where is_message(it)
 
 fn is_name(text: Str) -> Bool {
   1 <= text.size <= 32 and text.bytes.all(byte => byte is 'a'..='z' | '0'..='9' | '-')
@@ -10,6 +11,11 @@ fn is_name(text: Str) -> Bool {
 
 fn is_word(text: Str) -> Bool {
   1 <= text.size <= 32 and text.chars.all(c => unicode.is_letter(c) or c.is_digit() or c == '-')
+}
+
+// With a control character, such as CR, a message could pass for a line of the server's.
+fn is_message(text: Str) -> Bool {
+  1 <= text.size <= 500 and not text.chars.any(c => c.is_unsafe_to_print())
 }
 
 pub fn parse_name(text: Str) -> Name? { Name.of(text.lower_ascii()) }

@@ -72,6 +72,13 @@ pub fn Ring.has_member(self, name: Name) -> Bool {
 
 // Whether the same people would hand over the same fabric, wherever each ring is read from.
 pub fn Ring.repeats(self, earlier: Ring) -> Bool {
+  claim result
+    == (@handovers.size == earlier.handovers.size and every theirs in earlier.handovers {
+      any ours in @handovers {
+        ours.piece == theirs.piece and ours.need.owner == theirs.need.owner
+      }
+    })
+
   @handovers.size == earlier.handovers.size
     and earlier.handovers.all(theirs => @handovers.any(ours => ours.terms() == theirs.terms()))
 }

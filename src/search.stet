@@ -122,8 +122,11 @@ fn Search.ring_for(self, need_id: ListingId, owner: Name) -> List<Handover>? {
 
 // Finishes a ring of `size` that begins with `chosen`. It's `giver`'s turn, and the last piece has
 // to meet `goal`.
+// allow(deep-input): it goes one level deeper for each member, and a ring has at most four
 fn Search.finish(self, chosen: [Handover], giver: Seat, size: Int, goal: Want) -> List<Handover>? {
-  if chosen.size == size - 1 {
+  decreases size - chosen.size
+
+  if chosen.size >= size - 1 {
     return @choices(giver, [copy goal])
       .map(last => chosen + [last])
       .first_where(handovers => not @rejected.has(terms_of(handovers)))

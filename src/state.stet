@@ -27,6 +27,12 @@ data RingIndexes { member: store.Index<Name>, rejected: store.Index<Name> }
 
 RingIndexes is store.Indexes<RingId, Ring> {
   fn add_keys(edit self, _id: RingId, ring: Ring) {
+    claim every name: Name {
+      @rejected.has(name)
+        == ((old @rejected).has(name)
+          or (ring.status is :rejected(_) and ring.handovers[0].piece.owner == name))
+    }
+
     for handover in ring.handovers { @member.add(handover.piece.owner) }
     if ring.status is :rejected(_) { @rejected.add(ring.handovers[0].piece.owner) }
   }
@@ -48,8 +54,78 @@ pub State is store.Tables
 pub const database = saved_state.Database<State>.new()
 
 pub State is saved_state.Stored {
-  fn rules(_before: State, _after: State, edit _tx: saved_state.Tx) {}
+  // This runs after every change, and nothing is saved if a rule is broken.
+  fn rules(before: State, after: State, edit tx: saved_state.Tx) {
+    rings_are_fixed = after.rings.all_changes(before.rings, (_, was, now) => may_become(was, now))
+    kept_rings_fixed = tx.keeps_rule(
+      "a ring starts unanswered, keeps its handovers, and closes for good",
+      rings_are_fixed,
+    )
+    proved require kept_rings_fixed
+
+    if not tx.skips_proof {
+      proved require if before.is_valid() { after.is_valid() }
+    }
+  }
 }
+
+// `was` is none for a new ring, and `now` for one that's been removed.
+fn may_become(was: Ring?, now: Ring?) -> Bool {
+  later = now else return false
+  earlier = was else return later.status is :open and later.agreed.is_empty()
+  earlier.status is :open and later.handovers == earlier.handovers
+}
+
+spec fn State.is_valid(self) -> Bool { @no_piece_is_promised_twice() and @listings_match_rings() }
+
+// **One ring each.** Two rings share a piece only if one of them was rejected.
+spec fn State.no_piece_is_promised_twice(self) -> Bool {
+  every a: RingId {
+    every b: RingId {
+      if a != b and @rings.row(a) is some(first) and @rings.row(b) is some(second) {
+        first.status is :rejected(_)
+          or second.status is :rejected(_)
+          or every x in first.handovers {
+            every y in second.handovers { x.piece_id != y.piece_id }
+          }
+      }
+    }
+  }
+}
+
+// An open ring holds each of its listings. A swapped piece is off the list, and its number won't be
+// given out again.
+spec fn State.listings_match_rings(self) -> Bool {
+  @numbers_are_counted() and every id: RingId {
+    if @rings.row(id) is some(each) {
+      every handover in each.handovers {
+        if each.status is :open {
+          @holds(id, handover.piece_id) and @holds(id, handover.need_id)
+        } and if each.status is :swapped { @is_gone(handover.piece_id) }
+      }
+    }
+  }
+}
+
+spec fn State.numbers_are_counted(self) -> Bool {
+  every id: ListingId {
+    if @listings.row(id) is not none { id <= @count(:listings) }
+  }
+}
+
+spec fn State.holds(self, ring_id: RingId, id: ListingId) -> Bool {
+  @listings.row(id) is some(listing) and listing.ring == ring_id
+}
+
+spec fn State.is_gone(self, id: ListingId) -> Bool {
+  @listings.row(id) is none and id <= @count(:listings)
+}
+
+spec fn is_in(handovers: [ring.Handover], id: ListingId) -> Bool {
+  any handover in handovers { handover.piece_id == id or handover.need_id == id }
+}
+
+pub proof fn new_state_is_valid() { claim State {}.is_valid() }
 
 fn State.count(self, counter: Counter) -> Int { @counters.get(counter.name) else 0 }
 
@@ -85,6 +161,9 @@ pub fn State.listings_of(self, member: Name) -> List<(ListingId, Listing)> {
 }
 
 pub fn State.add_listing(edit self, item: Item) -> ListingId {
+  claim if succeeds and (old self).is_valid() { @is_valid() }
+  claim if succeeds { @listings.row(result) == Listing { item } }
+
   listed = @listings_of(item.owner())
   of_its_kind = listed.count(((_, other)) => (other.item is :piece(_)) == (item is :piece(_)))
   if of_its_kind >= max_listings { fail Refusal.many }
@@ -96,6 +175,11 @@ pub fn State.add_listing(edit self, item: Item) -> ListingId {
 }
 
 pub fn State.drop_listing(edit self, member: Name, id: ListingId) {
+  claim if succeeds and (old self).is_valid() { @is_valid() }
+  claim succeeds
+    == ((old @listings).row(id) is some(was) and was.item.owner() == member and was.ring is none)
+  claim if succeeds { @listings.row(id) is none }
+
   listing = @listings.get(id) else fail Refusal.missing
   if listing.item.owner() != member { fail Refusal.missing }
   if listing.ring is not none { fail Refusal.held }
@@ -141,20 +225,50 @@ pub fn State.rings_of(self, member: Name, latest: Size) -> List<(RingId, Ring)> 
   @rings.get_all(ids)
 }
 
+spec fn State.has_rejected(self, proposed: Ring) -> Bool {
+  any id: RingId {
+    @rings.row(id) is some(earlier) and earlier.status is :rejected(_) and proposed.repeats(earlier)
+  }
+}
+
+// If this ring was rejected, that one is filed under one of the same givers.
 fn State.was_rejected(self, proposed: Ring) -> Bool {
-  for handover in proposed.handovers {
-    for row in @rings.all_with_key(it => it.rejected, handover.piece.owner) {
-      if proposed.repeats(row.value()) { return true }
-    }
+  claim result == @has_rejected(proposed)
+
+  proposed.handovers.any(handover => @was_rejected_under(handover.piece.owner, proposed))
+}
+
+fn State.was_rejected_under(self, giver: Name, proposed: Ring) -> Bool {
+  claim result == any id: RingId {
+    @rings.row(id) is some(earlier)
+      and earlier.status is :rejected(_)
+      and earlier.handovers[0].piece.owner == giver
+      and proposed.repeats(earlier)
   }
 
-  false
+  @rings.all_with_key(it => it.rejected, giver).any(row => proposed.repeats(row.value()))
 }
 
 // Opens a ring and holds its listings. Returns none if one of them has been taken or dropped, or if
 // the ring has been rejected before.
 pub fn State.open_ring(edit self, proposed: Ring) -> RingId? {
   require proposed.status is :open and proposed.agreed.is_empty()
+
+  claim if (old self).is_valid() { @is_valid() }
+
+  // **No repeats.** A ring is opened exactly when its listings are free and it was never rejected.
+  spec is_free = every handover in proposed.handovers {
+    (old @listings).row(handover.piece_id) == Listing { item: :piece(handover.piece) }
+      and (old @listings).row(handover.need_id) == Listing { item: :need(handover.need) }
+  }
+
+  claim (result is not none) == (is_free and not (old self).has_rejected(proposed))
+  claim match result {
+    some(opened) => (old @rings).row(opened) is none
+      and @rings.row(opened) == proposed
+      and @rings.differs_only_at(old @rings, opened)
+    none => identical(self, old self)
+  }
 
   for handover in proposed.handovers {
     if @listings.get(handover.piece_id) != Listing { item: :piece(handover.piece) } { return none }
@@ -172,16 +286,24 @@ pub fn State.open_ring(edit self, proposed: Ring) -> RingId? {
 
 // Returns the ring as it now stands. Once it's swapped, its pieces and needs are gone.
 pub fn State.agree(edit self, member: Name, id: RingId) -> Ring {
+  claim if succeeds and (old self).is_valid() { @is_valid() }
+  claim if succeeds {
+    @rings.row(id) == result and @rings.differs_only_at(old @rings, id)
+  }
+
+  claim if succeeds {
+    (old @rings).row(id) is some(was)
+      and was.has_member(member)
+      and result.agreed == was.agreed + [member]
+  }
+
   var answered = @ring_for(member, id)
   answered.agree(member)
   @rings.put(id, answered)
   @rooms.post(id, answered, :agreed(member))
   if answered.status is :swapped {
     @rooms.post(id, answered, :swapped)
-    for handover in answered.handovers {
-      @listings.remove(handover.piece_id)
-      @listings.remove(handover.need_id)
-    }
+    @remove_listings(answered)
   }
 
   answered
@@ -189,6 +311,11 @@ pub fn State.agree(edit self, member: Name, id: RingId) -> Ring {
 
 // The ring's listings keep their numbers, so nobody loses her place in line.
 pub fn State.reject(edit self, member: Name, id: RingId) {
+  claim if succeeds and (old self).is_valid() { @is_valid() }
+  claim if succeeds {
+    @rings.row(id) is some(now) and now.status == :rejected(member) and now.has_member(member)
+  }
+
   var answered = @ring_for(member, id)
   answered.reject(member)
   @rings.put(id, answered)
@@ -205,10 +332,31 @@ pub fn State.say(edit self, member: Name, id: RingId, message: Message) {
 
 // Marks a ring's pieces and needs as held by the ring `holder`, or as free.
 fn State.set_holder(edit self, ring: Ring, holder: RingId?) {
+  claim every id: ListingId {
+    if is_in(ring.handovers, id) and (old @listings).row(id) is some(listing) {
+      @listings.row(id) == Listing { ..listing, ring: holder }
+    } else {
+      @listings.row(id) == (old @listings).row(id)
+    }
+  }
+
+  claim @count(:listings) == (old self).count(:listings)
+
   for handover in ring.handovers {
-    @listings.put(handover.piece_id, Listing { item: :piece(handover.piece), ring: holder })
-    @listings.put(handover.need_id, Listing { item: :need(handover.need), ring: holder })
+    _ = @listings.update(handover.piece_id, listing => { listing.ring = holder })
+    _ = @listings.update(handover.need_id, listing => { listing.ring = holder })
   }
 
   @advance(:market_changes)
+}
+
+fn State.remove_listings(edit self, ring: Ring) {
+  claim every id: ListingId {
+    @listings.row(id) == if is_in(ring.handovers, id) { none } else { (old @listings).row(id) }
+  }
+
+  for handover in ring.handovers {
+    @listings.remove(handover.piece_id)
+    @listings.remove(handover.need_id)
+  }
 }

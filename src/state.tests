@@ -68,3 +68,30 @@ test "an open ring is listed however many newer ones there are" {
   expect state.rings_of("ann", 1).map(((id, _)) => id) == [1, 2]
   expect state.rings_of("ann", 0).map(((id, _)) => id) == [1]
 }
+
+// ## Breaking the rules on purpose, which the commands never do
+
+// Returns whether the rules allow this edit, starting from a State in which ring 1 was rejected and
+// ring 2 is open.
+fn is_allowed(make_edit: fn(edit State) fails Refusal) -> Bool {
+  var before = three_quilters()
+  _ = before.open_ring(before.best_ring())
+  before.reject("bo", 1)
+  _ = before.open_ring(before.best_ring())
+
+  var after = copy before, tx = saved_state.fake_tx("", Moment.epoch())
+  make_edit(edit after)
+  saved_state.run_rules(before, after, edit tx)
+  tx.broken_rule is none
+}
+
+test "a ring can't be forgotten, reopened, given other handovers or opened already agreed" {
+  with_bo = three_quilters().best_ring()
+  expect is_allowed(state => { _ = state.agree("cy", 2) })
+  expect not is_allowed(state => state.rings.remove(each(1, 2)))
+  expect not is_allowed(state => state.rings.put(each(1, 2), with_bo))
+
+  var agreed = copy with_bo
+  agreed.agree("bo")
+  expect not is_allowed(state => state.rings.put(3, agreed))
+}

@@ -8,7 +8,7 @@ import ./state { database, State }
 
 // Listings that arrive this close together are matched together.
 const pause_before_round = 1s
-const max_rings_per_round = 500
+const max_rings_per_round = 400  // This keeps a round's change under 10,000 rows.
 
 pub fn run() {
   while tasks.sleep(pause_before_round) is :woke {

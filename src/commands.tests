@@ -1,0 +1,56 @@
+import random
+import ./matcher
+import ./ring { Ring }
+import ./search
+
+const names: List<Name> = ["ann", "bo", "cy", "di", "em"]
+
+fn pick(edit rng: random.Rng, choices: [Str]) -> Text { choices[rng.below(choices.size)] }
+
+// Most numbers are of her own listings and rings, or few commands would do anything.
+fn random_line(edit rng: random.Rng, state: State, member: Name) -> Text {
+  cloth = "{pick(edit rng, ["red", "tan", "blue"])} cotton {pick(edit rng, ["5x5", "5x9", "9x5"])}"
+  listing = rng.choice(state.listings_of(member).map(((id, _)) => id)) else 1
+  ring_id = rng.choice(state.rings_of(member, 0).map(((id, _)) => id)) else 1
+  match rng.below(8) {
+    0 | 1 => "HAVE {cloth}"
+    2 | 3 => "NEED {cloth} {pick(edit rng, ["", "turn"])}"
+    4 => "DROP {listing}"
+    5 => "REJECT {ring_id}"
+    else => "AGREE {ring_id}"
+  }
+}
+
+// Who would hand what to whom, as the members are told it, without the listings' numbers.
+fn as_told(ring: Ring) -> List<Text> {
+  wording.handover_lines(0, ring).map(line => Text(line.cut('(').0)).sorted()
+}
+
+// A proposal that the State kept refusing would hold back every ring after it.
+test "whatever members do, every proposal opens, and none is one that they rejected" {
+  var swaps = 0, rejections = 0
+  for seed in 0..30 {
+    var rng = random.new(u64(seed)), state = State.new(), rejected = Set<List<Text>>()
+    for _ in 0..150 {
+      member = names[rng.below(names.size)]
+      :change(change) =
+        protocol.parse(random_line(edit rng, state, member)) else panic("it's a change")
+      var draft = copy state
+      outcome = apply(edit draft, member, change) catch _ { continue }
+      state = draft
+      if not outcome.printed.is_empty() { swaps += 1 }
+      if change is :reject(id) { rejected.add(as_told(state.ring_for(member, id))) }
+
+      proposals = search.find_rings(state.market(), 100)
+      expect proposals.all(
+        handovers => Ring.of(handovers) is some(new) and not rejected.has(as_told(new))
+      )
+      matcher.open_rings(edit state, proposals)
+      expect search.find_rings(state.market(), 100).is_empty()
+    }
+
+    rejections += rejected.size
+  }
+
+  expect swaps > 30 and rejections > 30
+}

@@ -67,6 +67,8 @@ pub fn Ring.of(handovers: [Handover]) -> Ring? {
 pub fn Ring.members(self) -> List<Name> { @handovers.map(handover => handover.giver()) }
 
 pub fn Ring.has_member(self, name: Name) -> Bool {
+  claim result == any handover in @handovers { handover.need.owner == name }
+
   @handovers.any(handover => handover.giver() == name)
 }
 

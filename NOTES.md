@@ -4,7 +4,7 @@
 - **When is a ring "unchanged"?** Here it's when the same people would hand the same people pieces of the same color, material and size. So listing a piece or a need again doesn't bring a rejected ring back, and neither does a second piece just like the first. A rejection lasts forever, even one made by mistake.
 - **How short is a "short" ring?** Here it has two to four people.
 - **Should a ring expire?** The spec gives no deadline, so there's none. If someone never answers, anyone else in the ring can reject it.
-- **Who counts as a member?** Here it's anyone who can reach the server and joins with a name and a password.
+- **Who counts as a member?** Here it's anyone who can reach the server and joins with a name and a password. Nobody can remove a member or reset a password.
 
 ## Rules that must always hold
 1. Every piece that I'm offered is my color and material, and at least my size. It's turned sideways only if I allowed that.
@@ -12,5 +12,21 @@
 3. A piece is in at most one open ring, and it's never swapped twice.
 4. A swap completes only when everyone in the ring has agreed, and nobody can agree for me.
 5. A rejected ring is never proposed again unchanged.
-6. If there's a ring for my need, it isn't passed over for a need that was listed later.
+6. Of the needs that could be in a ring, the one that has waited longest gets its ring first.
 7. Only the people in a ring can see it, talk in it or answer it.
+
+## Other rules
+- Waiting is counted for each need, from when it was listed. A rejection doesn't cost it its place.
+- A color or a material is one word of up to 32 bytes, such as `sky-blue`. Words match only if they're spelled alike, apart from capitals, so `navy` isn't `blue`.
+- A size has up to three decimal places, and is at most 100,000 inches each way.
+- A piece is handed over whole. If several of a member's pieces would do, her oldest is offered.
+- A piece or a need that's in an open ring can't be dropped. A swap takes both off the lists.
+- If two identical rings are open, rejecting one leaves the other open.
+- A room stays open for talk after its swap, but not after a rejection.
+- A member's latest 200 messages are kept, of up to 500 bytes each. Rings and their other news are kept for good.
+- News counts as told once she has sent a line after it. If she just hangs up, she hears it again at her next login.
+- `RINGS` lists all of her open rings and her latest 50 of any kind. `SHOW` works for older ones too.
+- The guild holds 1,000 members, each with up to 50 pieces and 50 needs.
+- A member may try 300 changes a minute, and an address may try to join 50 times an hour.
+- A name is up to 32 ASCII letters, digits and hyphens. A password has at least 8 characters, may contain spaces, and can't be a common one.
+- The connection is closed after a line of over 1,024 bytes. Before login, it's also closed after a wrong password, a line that isn't a command, or five silent minutes.

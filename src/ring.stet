@@ -1,4 +1,5 @@
 // One ring, and how its members answer it. Other modules can't write its fields.
+import crc
 import server/store
 import ./fabric { Cut, Fabric, ListingId, Need, Piece }
 import ./refusal { Refusal }
@@ -83,6 +84,35 @@ pub fn Ring.repeats(self, earlier: Ring) -> Bool {
 
   @handovers.size == earlier.handovers.size
     and earlier.handovers.all(theirs => @handovers.any(ours => ours.terms() == theirs.terms()))
+}
+
+// A number that a ring shares with every ring that repeats it, and with few others.
+pub fn Ring.fingerprint(self) -> Int {
+  @handovers.sum(handover => Int(checksum(handover.piece, handover.need.owner)))
+}
+
+fn checksum(piece: Piece, receiver: Name) -> u32 {
+  var sum = crc.crc32(0, piece.owner)
+  sum = crc.crc32(sum, piece.fabric.color)
+  sum = crc.crc32(sum, piece.fabric.material)
+  sum = crc.crc32(sum, u32(piece.cut.width.units).be_bytes())
+  sum = crc.crc32(sum, u32(piece.cut.length.units).be_bytes())
+  crc.crc32(sum, receiver)
+}
+
+pub proof fn repeat_has_same_fingerprint(ring: Ring, earlier: Ring) {
+  require ring.repeats(earlier)
+
+  claim ring.fingerprint() == earlier.fingerprint()
+
+  spec ours = ring.handovers.map(handover => (handover.piece, handover.need.owner))
+  spec theirs = earlier.handovers.map(handover => (handover.piece, handover.need.owner))
+  prove theirs.all_distinct(each => each)
+  prove ours.all_distinct(each => each)
+  prove every each in theirs { ours.has(each) }
+  pigeonhole(theirs, each => each, ours)
+  prove is_permutation(ours, theirs)
+  permutation_sum(ours, theirs, each => Int(checksum(each.0, each.1)))
 }
 
 fn Ring.check_can_answer(self, member: Name) {

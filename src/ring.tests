@@ -61,3 +61,16 @@ test "a ring is unchanged by where it starts, or by its listings' numbers" {
   expect not ring_of([hand("ann", "bo", "11x10"), hand("bo", "cy"), hand("cy", "ann")])
     .repeats(ring)
 }
+
+// Opening a ring reads every rejected one that has its fingerprint.
+test "the rings that four members could reject seldom share a fingerprint" {
+  names: List<Name> = ["ann", "bo", "cy", "di"]
+  var counts = Map<Int, Int>()
+  for number in 0..8.pow(4) {
+    handovers =
+      List.filled_by(4, i => hand(names[i], names[(i + 1) % 4], "{10 + number / 8.pow(i) % 8}x10"))
+    counts.increment(ring_of(handovers).fingerprint())
+  }
+
+  expect counts.values().all(count => count <= 4)
+}

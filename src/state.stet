@@ -22,19 +22,18 @@ ListingIndexes is store.Indexes<ListingId, Listing> {
   fn add_keys(edit self, _id: ListingId, listing: Listing) { @owner.add(listing.item.owner()) }
 }
 
-// A rejected ring is filed in `rejected` under its first giver.
-data RingIndexes { member: store.Index<Name>, rejected: store.Index<Name> }
+// A rejected ring is filed in `rejected` under its fingerprint.
+data RingIndexes { member: store.Index<Name>, rejected: store.Index<Int> }
 
 RingIndexes is store.Indexes<RingId, Ring> {
   fn add_keys(edit self, _id: RingId, ring: Ring) {
-    claim every name: Name {
-      @rejected.has(name)
-        == ((old @rejected).has(name)
-          or (ring.status is :rejected(_) and ring.handovers[0].piece.owner == name))
+    claim every key: Int {
+      @rejected.has(key)
+        == ((old @rejected).has(key) or (ring.status is :rejected(_) and ring.fingerprint() == key))
     }
 
     for handover in ring.handovers { @member.add(handover.piece.owner) }
-    if ring.status is :rejected(_) { @rejected.add(ring.handovers[0].piece.owner) }
+    if ring.status is :rejected(_) { @rejected.add(ring.fingerprint()) }
   }
 }
 
@@ -233,22 +232,23 @@ spec fn State.has_rejected(self, proposed: Ring) -> Bool {
   }
 }
 
-// If this ring was rejected, that one is filed under one of the same givers.
+// Every other change waits for this, so it mustn't read all that the ring's members have rejected.
 fn State.was_rejected(self, proposed: Ring) -> Bool {
   claim result == @has_rejected(proposed)
 
-  proposed.handovers.any(handover => @was_rejected_under(handover.piece.owner, proposed))
-}
-
-fn State.was_rejected_under(self, giver: Name, proposed: Ring) -> Bool {
-  claim result == any id: RingId {
-    @rings.row(id) is some(earlier)
-      and earlier.status is :rejected(_)
-      and earlier.handovers[0].piece.owner == giver
-      and proposed.repeats(earlier)
+  prove every id: RingId {
+    if @rings.row(id) is some(earlier) and proposed.repeats(earlier) {
+      proposed.fingerprint() == earlier.fingerprint()
+    }
+  } by {
+    if @rings.row(id) is some(earlier) and proposed.repeats(earlier) {
+      ring.repeat_has_same_fingerprint(proposed, earlier)
+    }
   }
 
-  @rings.all_with_key(it => it.rejected, giver).any(row => proposed.repeats(row.value()))
+  @rings
+    .all_with_key(it => it.rejected, proposed.fingerprint())
+    .any(row => proposed.repeats(row.value()))
 }
 
 // Opens a ring and holds its listings. Returns none if one of them has been taken or dropped, or if

@@ -1,0 +1,76 @@
+// The rules that every change to the saved data has to follow, whichever code makes it.
+part of state
+
+pub State is saved_state.Stored {
+  // This runs after every change, and nothing is saved if a rule is broken.
+  fn rules(before: State, after: State, edit tx: saved_state.Tx) {
+    rings_are_fixed = after.rings.all_changes(before.rings, (_, was, now) => may_become(was, now))
+    kept_rings_fixed = tx.keeps_rule(
+      "a ring starts unanswered, keeps its handovers, and closes for good",
+      rings_are_fixed,
+    )
+    proved require kept_rings_fixed
+
+    if not tx.skips_proof {
+      proved require if before.is_valid() { after.is_valid() }
+    }
+  }
+}
+
+// `was` is none for a new ring, and `now` for one that's been removed.
+fn may_become(was: Ring?, now: Ring?) -> Bool {
+  later = now else return false
+  earlier = was else return later.status is :open and later.agreed.is_empty()
+  earlier.status is :open and later.handovers == earlier.handovers
+}
+
+spec fn State.is_valid(self) -> Bool { @no_piece_is_promised_twice() and @listings_match_rings() }
+
+// **One ring each.** Two rings share a piece only if one of them was rejected.
+spec fn State.no_piece_is_promised_twice(self) -> Bool {
+  every a: RingId {
+    every b: RingId {
+      if a != b and @rings.row(a) is some(first) and @rings.row(b) is some(second) {
+        first.status is :rejected(_)
+          or second.status is :rejected(_)
+          or every x in first.handovers {
+            every y in second.handovers { x.piece_id != y.piece_id }
+          }
+      }
+    }
+  }
+}
+
+// An open ring holds each of its listings. A swapped piece is off the list, and its number won't be
+// given out again.
+spec fn State.listings_match_rings(self) -> Bool {
+  @numbers_are_counted() and every id: RingId {
+    if @rings.row(id) is some(each) {
+      every handover in each.handovers {
+        if each.status is :open {
+          @holds(id, handover.piece_id) and @holds(id, handover.need_id)
+        } and if each.status is :swapped { @is_gone(handover.piece_id) }
+      }
+    }
+  }
+}
+
+spec fn State.numbers_are_counted(self) -> Bool {
+  every id: ListingId {
+    if @listings.row(id) is not none { id <= @count(:listings) }
+  }
+}
+
+spec fn State.holds(self, ring_id: RingId, id: ListingId) -> Bool {
+  @listings.row(id) is some(listing) and listing.ring == ring_id
+}
+
+spec fn State.is_gone(self, id: ListingId) -> Bool {
+  @listings.row(id) is none and id <= @count(:listings)
+}
+
+spec fn is_in(handovers: [ring.Handover], id: ListingId) -> Bool {
+  any handover in handovers { handover.piece_id == id or handover.need_id == id }
+}
+
+pub proof fn new_state_is_valid() { claim State {}.is_valid() }

@@ -35,7 +35,11 @@ fn run_round() {
 // Stops at a proposal that's out of date, since its members come before those of the later ones.
 // Whatever outdated it has also called for another round.
 pub fn open_rings(edit state: State, proposals: [List<Handover>]) {
+  claim state.has_only_opened_since(old state)
+
   for handovers in proposals {
+    invariant state.has_only_opened_since(old state)
+
     proposed = Ring.of(handovers) else panic("the search proposes only valid rings")
     if state.open_ring(proposed) is none { return }
   }

@@ -160,6 +160,18 @@ spec fn State.has_rejected(self, proposed: Ring) -> Bool {
   }
 }
 
+// Whether the only change to the rings since `before` is that some were opened, and none of those
+// repeats a rejected one.
+pub spec fn State.has_only_opened_since(self, before: State) -> Bool {
+  every id: RingId {
+    if before.rings.row(id) is none and @rings.row(id) is some(opened) {
+      opened.status is :open and not before.has_rejected(opened)
+    } else {
+      @rings.row(id) == before.rings.row(id)
+    }
+  }
+}
+
 // Every other change waits for this, so it mustn't read all that the ring's members have rejected.
 fn State.was_rejected(self, proposed: Ring) -> Bool {
   claim result == @has_rejected(proposed)

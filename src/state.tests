@@ -71,9 +71,9 @@ test "an open ring is listed however many newer ones there are" {
 
 // ## Breaking the rules on purpose, which the commands never do
 
-// Returns whether the rules allow this edit, starting from a State in which ring 1 was rejected and
-// ring 2 is open.
-fn is_allowed(make_edit: fn(edit State) fails Refusal) -> Bool {
+// Returns the rule that this edit breaks, starting from a State in which ring 1 was rejected by Bo,
+// and ring 2 is open between Ann and Cy.
+fn broken_rule(make_edit: fn(edit State) fails Refusal) -> Text? {
   var before = three_quilters()
   _ = before.open_ring(before.best_ring())
   before.reject("bo", 1)
@@ -82,16 +82,28 @@ fn is_allowed(make_edit: fn(edit State) fails Refusal) -> Bool {
   var after = copy before, tx = saved_state.fake_tx("", Moment.epoch())
   make_edit(edit after)
   saved_state.run_rules(before, after, edit tx)
-  tx.broken_rule is none
+  tx.broken_rule.map(rule => "{rule.text()}")
 }
 
 test "a ring can't be forgotten, reopened, given other handovers or opened already agreed" {
+  rule = "a ring starts unanswered, keeps its handovers, and closes for good"
   with_bo = three_quilters().best_ring()
-  expect is_allowed(state => { _ = state.agree("cy", 2) })
-  expect not is_allowed(state => state.rings.remove(each(1, 2)))
-  expect not is_allowed(state => state.rings.put(each(1, 2), with_bo))
+  expect broken_rule(state => { _ = state.agree("cy", 2) }) is none
+  expect broken_rule(state => state.rings.remove(each(1, 2))) == rule
+  expect broken_rule(state => state.rings.put(each(1, 2), with_bo)) == rule
 
   var agreed = copy with_bo
   agreed.agree("bo")
-  expect not is_allowed(state => state.rings.put(3, agreed))
+  expect broken_rule(state => state.rings.put(3, agreed)) == rule
+}
+
+test "no change can put in a ring that was rejected, even one that it has just rejected itself" {
+  expect broken_rule(state => {
+    state.reject("cy", 2)
+    [first, second] =
+      (state.rings.get(each(1, 2)) else panic("it's there")).handovers else panic("it's a pair")
+    again = Ring.of(each([first, second], [second, first])) else panic("that's a ring")
+    state.rings.put(3, again)
+    state.set_holder(again, 3)
+  }) == "a rejected ring isn't proposed again"
 }

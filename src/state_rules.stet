@@ -11,6 +11,14 @@ pub State is saved_state.Stored {
     )
     proved require kept_rings_fixed
 
+    // This looks at `after`, so one change can't reject a ring and also open it again.
+    rings_are_new = after.rings.all_changes(before.rings, (_, was, now) => {
+      was is not none or (now is some(opened) and not after.was_rejected(opened))
+    })
+
+    kept_rings_new = tx.keeps_rule("a rejected ring isn't proposed again", rings_are_new)
+    proved require kept_rings_new
+
     if not tx.skips_proof {
       proved require if before.is_valid() { after.is_valid() }
     }

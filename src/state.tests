@@ -71,14 +71,21 @@ test "an open ring is listed however many newer ones there are" {
 
 // ## Breaking the rules on purpose, which the commands never do
 
-// Returns the rule that this edit breaks, starting from a State in which ring 1 was rejected by Bo,
-// and ring 2 is open between Ann and Cy.
-fn broken_rule(make_edit: fn(edit State) fails Refusal) -> Text? {
-  var before = three_quilters()
-  _ = before.open_ring(before.best_ring())
-  before.reject("bo", 1)
-  _ = before.open_ring(before.best_ring())
+// Ring 1 was rejected by Bo, and ring 2 is open between Ann and Cy.
+fn with_two_rings() -> State {
+  var state = three_quilters()
+  _ = state.open_ring(state.best_ring())
+  state.reject("bo", 1)
+  _ = state.open_ring(state.best_ring())
+  state
+}
 
+// Returns the first rule that this edit breaks.
+fn broken_rule(make_edit: fn(edit State) fails Refusal) -> Text? {
+  broken_rule_from(with_two_rings(), make_edit)
+}
+
+fn broken_rule_from(before: State, make_edit: fn(edit State) fails Refusal) -> Text? {
   var after = copy before, tx = saved_state.fake_tx("", Moment.epoch())
   make_edit(edit after)
   saved_state.run_rules(before, after, edit tx)
@@ -106,4 +113,21 @@ test "no change can put in a ring that was rejected, even one that it has just r
     state.rings.put(3, again)
     state.set_holder(again, 3)
   }) == "a rejected ring isn't proposed again"
+}
+
+test "a change can't agree for everyone at once, or take an agreement away or replace it" {
+  rule = "a ring takes one member's answer at a time, and loses none"
+  expect broken_rule(state => {
+    for name in [Name("ann"), "cy"] { _ = state.agree(name, 2) }
+  }) == rule
+
+  var before = with_two_rings(), replacement = before.ring_for("ann", 2)
+  _ = before.agree("ann", 2)
+  match each("nothing", "agree", "reject") {
+    "agree" => replacement.agree("cy")
+    "reject" => replacement.reject("cy")
+    else => {}
+  }
+
+  expect broken_rule_from(before, state => state.rings.put(2, replacement)) == rule
 }

@@ -11,6 +11,17 @@ pub State is saved_state.Stored {
     )
     proved require kept_rings_fixed
 
+    // A rule can't see who made the change, so main.stet claims whose answer it is.
+    answers_are_single = after.rings.all_changes(before.rings, (_, was, now) => {
+      if was is some(earlier) and now is some(later) { is_one_answer(earlier, later) } else { true }
+    })
+
+    kept_answers_single = tx.keeps_rule(
+      "a ring takes one member's answer at a time, and loses none",
+      answers_are_single,
+    )
+    proved require kept_answers_single
+
     // This looks at `after`, so one change can't reject a ring and also open it again.
     rings_are_new = after.rings.all_changes(before.rings, (_, was, now) => {
       was is not none or (now is some(opened) and not after.was_rejected(opened))
@@ -30,6 +41,15 @@ fn may_become(was: Ring?, now: Ring?) -> Bool {
   later = now else return false
   earlier = was else return later.status is :open and later.agreed.is_empty()
   earlier.status is :open and later.handovers == earlier.handovers
+}
+
+fn is_one_answer(earlier: Ring, later: Ring) -> Bool {
+  if later.status is :rejected(member) {
+    return earlier.has_member(member) and later.agreed == earlier.agreed
+  }
+
+  member = later.agreed.last() else return false
+  earlier.has_member(member) and later.agreed == earlier.agreed + [member]
 }
 
 spec fn State.is_valid(self) -> Bool { @no_piece_is_promised_twice() and @listings_match_rings() }

@@ -1,8 +1,10 @@
 // What a member can ask and change. Each returns its reply, and nothing here waits. A change edits
 // a draft of the State, which is discarded if the change is refused.
-import ./fabric { Need, Piece }
+import ./fabric { ListingId, Need, Piece }
 import ./protocol { Change, Query }
-import ./state { State }
+import ./ring { Ring, RingId }
+import ./rooms { PostId }
+import ./state { Item, State }
 import ./wording
 import ./words { Name }
 
@@ -12,6 +14,32 @@ const rings_listed = 50
 pub data Outcome { reply: Text = "OK", printed: List<Text> = [] }
 
 pub fn apply(edit state: State, member: Name, change: Change) -> Outcome {
+  // **Only as herself.** She lists, drops, answers and talks for nobody else.
+  claim if succeeds { lists_only_as(member, change, old state, state) }
+  claim if succeeds { answers_only_as(member, change, old state, state) }
+  claim if succeeds { talks_only_as(member, change, old state, state) }
+
+  // Refusing everything would meet those, so this says when a change is accepted.
+  claim match change {
+    :have(..) | :need(..) => if succeeds {
+      any id: ListingId {
+        (old state).listing_at(id) is none and state.listing_at(id) is not none
+      }
+    }
+    :drop(id) => succeeds
+      == ((old state).listing_at(id) is some(was)
+        and was.item.owner() == member
+        and was.ring is none)
+    :agree(id) => succeeds
+      == (her_ring(old state, member, id) is some(was)
+        and was.status is :open
+        and not was.agreed.has(member))
+    :reject(id) =>
+      succeeds == (her_ring(old state, member, id) is some(was) and was.status is :open)
+    :say(id, _) =>
+      succeeds == (her_ring(old state, member, id) is some(was) and was.status is not :rejected(_))
+  }
+
   match change {
     :have(fabric, cut) => {
       id = state.add_listing(:piece(Piece { owner: member, fabric, cut }))
@@ -31,6 +59,62 @@ pub fn apply(edit state: State, member: Name, change: Change) -> Outcome {
   }
 
   Outcome {}
+}
+
+spec fn her_ring(state: State, member: Name, id: RingId) -> Ring? {
+  if state.ring_at(id) is some(ring) and ring.has_member(member) { ring } else { none }
+}
+
+// A new listing is hers, and is what she typed. An old one changes only if it's hers and she drops
+// it, or if it's in the ring that she answers.
+spec fn lists_only_as(member: Name, change: Change, before: State, after: State) -> Bool {
+  every id: ListingId {
+    after.listing_at(id) == before.listing_at(id) or match (before.listing_at(id), change) {
+      (none, :have(fabric, cut)) =>
+        after.listing_at(id)?.item == Item.piece(Piece { owner: member, fabric, cut })
+      (none, :need(fabric, smallest, may_turn)) =>
+        after.listing_at(id)?.item == Item.need(Need { owner: member, fabric, smallest, may_turn })
+      (some(listing), :drop(dropped)) => id == dropped and listing.item.owner() == member
+      (some(_), :agree(ring_id) | :reject(ring_id)) =>
+        before.ring_at(ring_id) is some(ring) and ring.has_member(member) and ring.has_listing(id)
+      else => false
+    }
+  }
+}
+
+// The ring that she answers gets her answer and no other, and every other ring is left alone.
+spec fn answers_only_as(member: Name, change: Change, before: State, after: State) -> Bool {
+  every id: RingId {
+    if change == :agree(id) {
+      before.ring_at(id) is some(was)
+        and after.ring_at(id) is some(now)
+        and now.agreed == was.agreed + [member]
+        and now.status is not :rejected(_)
+    } else if change == :reject(id) {
+      before.ring_at(id) is some(was)
+        and after.ring_at(id) is some(now)
+        and now.agreed == was.agreed
+        and now.status == :rejected(member)
+    } else {
+      after.ring_at(id) == before.ring_at(id)
+    }
+  }
+}
+
+// A new post says what she typed, in the room that she named. Only her own posts can be pushed out.
+spec fn talks_only_as(member: Name, change: Change, before: State, after: State) -> Bool {
+  every id: PostId {
+    after.rooms.post_at(id) == before.rooms.post_at(id) or match after.rooms.post_at(id) {
+      some(post) => match post.event {
+        :said(by, message) => by == member and change == :say(post.ring, message)
+        :agreed(by) => by == member and change == :agree(post.ring)
+        :rejected(by) => by == member and change == :reject(post.ring)
+        :swapped => change == :agree(post.ring)
+        :opened => false
+      }
+      none => before.rooms.post_at(id)?.event is some(:said(by, _)) and by == member
+    }
+  }
 }
 
 pub fn answer(state: State, member: Name, query: Query) -> Text {

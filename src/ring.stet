@@ -73,6 +73,10 @@ pub fn Ring.has_member(self, name: Name) -> Bool {
   @handovers.any(handover => handover.giver() == name)
 }
 
+pub spec fn Ring.has_listing(self, id: ListingId) -> Bool {
+  any handover in @handovers { handover.piece_id == id or handover.need_id == id }
+}
+
 // Whether the same people would hand over the same fabric, wherever each ring is read from.
 pub fn Ring.repeats(self, earlier: Ring) -> Bool {
   claim result

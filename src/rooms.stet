@@ -10,6 +10,14 @@ const messages_kept_per_member = 200
 pub type PostId = Int  // Posts are numbered from 1, across all rooms.
 
 pub type Event = opened | agreed(by: Name) | rejected(by: Name) | swapped | said(by: Name, Message)
+
+pub fn Event.author(self) -> Name? {
+  match self {
+    :agreed(by) | :rejected(by) | :said(by, _) => by
+    :opened | :swapped => none
+  }
+}
+
 pub data Post { ring: RingId, readers: List<Name>, event: Event }
 
 data PostIndexes {
@@ -20,6 +28,10 @@ data PostIndexes {
 
 PostIndexes is store.Indexes<PostId, Post> {
   fn add_keys(edit self, id: PostId, post: Post) {
+    claim every name: Name {
+      @author.has(name) == ((old @author).has(name) or (post.event is :said(by, _) and by == name))
+    }
+
     for name in post.readers { @reader.add((name, id)) }
     if post.event is :said(author, _) {
       @author.add(author)
@@ -40,9 +52,20 @@ pub Rooms is store.Tables
 
 pub fn Rooms.new() -> Rooms { Rooms {} }
 
+pub spec fn Rooms.post_at(self, id: PostId) -> Post? { @posts.row(id) }
+
 pub fn Rooms.inbox(self, member: Name) -> Inbox { @inboxes.get(member) else Inbox {} }
 
 pub fn Rooms.post(edit self, ring_id: RingId, ring: Ring, event: Event) {
+  // It adds only this post, and can only remove an earlier message by the same author.
+  claim every id: PostId {
+    @post_at(id) == (old self).post_at(id) or match @post_at(id) {
+      some(added) =>
+        (old self).post_at(id) is none and added.ring == ring_id and added.event == event
+      none => (old self).post_at(id)?.event is some(:said(author, _)) and event.author() == author
+    }
+  }
+
   id = (@posts.all().reversed().limit(1).keys().first() else 0) + 1
   readers = ring.members()
   for reader in readers { @inboxes.put(reader, Inbox { ..@inbox(reader), latest: id }) }

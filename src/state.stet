@@ -56,6 +56,10 @@ pub const database = saved_state.Database<State>.new()
 
 pub fn State.new() -> State { State {} }
 
+// The rows, for other modules' claims. Their code can't call these.
+pub spec fn State.listing_at(self, id: ListingId) -> Listing? { @listings.row(id) }
+pub spec fn State.ring_at(self, id: RingId) -> Ring? { @rings.row(id) }
+
 fn State.count(self, counter: Counter) -> Int { @counters.get(counter.name) else 0 }
 
 fn State.advance(edit self, counter: Counter) -> ignorable Int {
@@ -78,7 +82,7 @@ pub fn State.password_hash(self, name: Str) -> Text? {
 
 // ## Listings
 
-fn Item.owner(self) -> Name {
+pub fn Item.owner(self) -> Name {
   match self {
     :piece(piece) => piece.owner
     :need(need) => need.owner
@@ -275,7 +279,7 @@ pub fn State.say(edit self, member: Name, id: RingId, message: Message) {
 // Marks a ring's pieces and needs as held by the ring `holder`, or as free.
 fn State.set_holder(edit self, ring: Ring, holder: RingId?) {
   claim every id: ListingId {
-    if is_in(ring.handovers, id) and (old @listings).row(id) is some(listing) {
+    if ring.has_listing(id) and (old @listings).row(id) is some(listing) {
       @listings.row(id) == Listing { ..listing, ring: holder }
     } else {
       @listings.row(id) == (old @listings).row(id)
@@ -294,7 +298,7 @@ fn State.set_holder(edit self, ring: Ring, holder: RingId?) {
 
 fn State.remove_listings(edit self, ring: Ring) {
   claim every id: ListingId {
-    @listings.row(id) == if is_in(ring.handovers, id) { none } else { (old @listings).row(id) }
+    @listings.row(id) == if ring.has_listing(id) { none } else { (old @listings).row(id) }
   }
 
   for handover in ring.handovers {

@@ -97,8 +97,4 @@ spec fn State.is_gone(self, id: ListingId) -> Bool {
   @listings.row(id) is none and id <= @count(:listings)
 }
 
-spec fn is_in(handovers: [ring.Handover], id: ListingId) -> Bool {
-  any handover in handovers { handover.piece_id == id or handover.need_id == id }
-}
-
 pub proof fn new_state_is_valid() { claim State {}.is_valid() }

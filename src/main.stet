@@ -8,9 +8,21 @@ import tasks
 import server/account
 import server/listener
 import server/saved_state
+import ./commands
 import ./matcher
+import ./ring
+import ./rooms
 import ./state { database }
 import ./talk
+
+// A member's listings, answers and talk change only by a command on her own connection.
+claim never uses talk.save except [talk.handle_connection]
+claim never uses commands.apply except [talk.save]
+claim never uses ring.Ring.agree except [commands.apply]
+claim never uses ring.Ring.reject except [commands.apply]
+claim never uses state.State.add_listing except [commands.apply]
+claim never uses state.State.drop_listing except [commands.apply]
+claim never uses rooms.Rooms.post except [commands.apply, state.State.open_ring]
 
 data Options is cli.Cli {
   listen: net.Address,  // where members connect

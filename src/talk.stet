@@ -23,6 +23,14 @@ pub const options: listener.Options = listener.Options {
 }
 
 pub fn handle_connection(edit connection: listener.Connection) {
+  // Each command is carried out as it was parsed, for whoever logged in on this connection.
+  claim before save(who, change) {
+    door.admit returned some(who) and last protocol.parse returned :change(change)
+  }
+
+  claim before commands.answer(_, who, _) { door.admit returned some(who) }
+  claim before news.Feed.new(who) { door.admit returned some(who) }
+
   member = door.admit(edit connection) else return
   connection.send("OK welcome, {member}\n")
 
@@ -48,6 +56,8 @@ pub fn handle_connection(edit connection: listener.Connection) {
 }
 
 fn save(member: Name, change: protocol.Change) -> Text {
+  claim before commands.apply(_, who, what) { who == member and what == change }
+
   if not rate.spend(change_rate, member, 1) { fail Refusal.slow }
   outcome = refusal.on_failure(() => {
     database.change(rules.no_caller(), (state, _) => commands.apply(edit state, member, change))

@@ -24,18 +24,26 @@ ListingIndexes is store.Indexes<ListingId, Listing> {
   fn add_keys(edit self, _id: ListingId, listing: Listing) { @owner.add(listing.item.owner()) }
 }
 
-// A rejected ring is filed in `rejected` under its fingerprint.
-data RingIndexes { member: store.Index<Name>, rejected: store.Index<Int> }
+data RingIndexes {
+  member: store.Index<Name>,
+  is_rejected: store.Index<Bool>,
+  fingerprint: store.Index<Int>,  // only of rejected rings
+}
 
 RingIndexes is store.Indexes<RingId, Ring> {
   fn add_keys(edit self, _id: RingId, ring: Ring) {
+    claim @is_rejected.has(true) == ((old @is_rejected).has(true) or ring.status is :rejected(_))
     claim every key: Int {
-      @rejected.has(key)
-        == ((old @rejected).has(key) or (ring.status is :rejected(_) and ring.fingerprint() == key))
+      @fingerprint.has(key)
+        == ((old @fingerprint).has(key)
+          or (ring.status is :rejected(_) and ring.fingerprint() == key))
     }
 
     for handover in ring.handovers { @member.add(handover.piece.owner) }
-    if ring.status is :rejected(_) { @rejected.add(ring.fingerprint()) }
+    if ring.status is :rejected(_) {
+      @is_rejected.add(true)
+      @fingerprint.add(ring.fingerprint())
+    }
   }
 }
 
@@ -124,6 +132,40 @@ pub fn State.drop_listing(edit self, member: Name, id: ListingId) {
 pub fn State.market_version(self) -> Int { @count(:market_changes) }
 
 pub fn State.market(self) -> Market {
+  // It has exactly the free pieces, the free needs and the rejected rings.
+  claim every id: ListingId {
+    every piece: Piece {
+      result.pieces.has((id, piece)) == (@listings.row(id) == Listing { item: :piece(piece) })
+    }
+  }
+
+  claim every id: ListingId {
+    every need: Need {
+      result.needs.has((id, need)) == (@listings.row(id) == Listing { item: :need(need) })
+    }
+  }
+
+  claim every id: RingId {
+    if @rings.row(id) is some(each) and each.status is :rejected(_) {
+      result.rejected.has(each.handovers)
+    }
+  }
+
+  claim every handovers in result.rejected {
+    any id: RingId {
+      @rings.row(id) is some(each) and each.status is :rejected(_) and each.handovers == handovers
+    }
+  }
+
+  // The oldest come first, and none comes twice.
+  claim every j in 0..result.pieces.size {
+    every i in 0..j { result.pieces[i].0 < result.pieces[j].0 }
+  }
+
+  claim every j in 0..result.needs.size {
+    every i in 0..j { result.needs[i].0 < result.needs[j].0 }
+  }
+
   var market = Market {}
   for row in @listings.all() {
     listing = row.value()
@@ -134,7 +176,8 @@ pub fn State.market(self) -> Market {
     }
   }
 
-  market.rejected = @rings.all_by(it => it.rejected).map(row => row.value().handovers)
+  market.rejected =
+    @rings.all_with_key(it => it.is_rejected, true).map(row => row.value().handovers)
   market
 }
 
@@ -191,7 +234,7 @@ fn State.was_rejected(self, proposed: Ring) -> Bool {
   }
 
   @rings
-    .all_with_key(it => it.rejected, proposed.fingerprint())
+    .all_with_key(it => it.fingerprint, proposed.fingerprint())
     .any(row => proposed.repeats(row.value()))
 }
 

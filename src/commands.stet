@@ -19,6 +19,8 @@ pub fn apply(edit state: State, member: Name, change: Change) -> Outcome {
   claim if succeeds { answers_only_as(member, change, old state, state) }
   claim if succeeds { talks_only_as(member, change, old state, state) }
 
+  claim if succeeds and (old state).is_valid() { state.version_follows(old state) }
+
   // Refusing everything would meet those, so this says when a change is accepted.
   claim match change {
     :have(..) | :need(..) => if succeeds {

@@ -1,4 +1,5 @@
 // These tests run the real main on a simulated network, disk and clock.
+import sim
 import tasks
 import server/scenarios {
   checkpoint, close, power_loss, send_sigterm, set_disk_fault, start, wait, write_bytes,
@@ -205,6 +206,49 @@ test "a ring that couldn't be saved is opened once the disk has room" {
     set_disk_fault(:ok)
     wait(5s)
     expect send("ann", "RINGS").ends_with("- ring 1 (ann, bo): waiting for ann, bo\nOK")
+  })
+}
+
+test "more rings than one round can open are all opened, with no further change to prompt them" {
+  with_server(() => {
+    pairs = List.filled_by(9, i => i)
+    for i in pairs {
+      for name in ["a{i}", "b{i}"] { join(name) }
+      _ = send("a{i}", "HAVE a{i} silk 5x5\nNEED b{i} silk 5x5\n".repeat(50))
+      _ = send("b{i}", "NEED a{i} silk 5x5\n".repeat(50))
+    }
+
+    wait(3s)
+    _ = tasks.map(pairs, i => send("b{i}", "HAVE b{i} silk 5x5\n".repeat(50)))
+    wait(5s)
+    for i in pairs { expect send("a{i}", "RINGS").count("waiting for") == 50 }
+  })
+}
+
+test "a listing is matched even if it comes while a round is being saved" {
+  with_server(() => {
+    trade("cy", "gold", "pink")
+    join("di")
+    _ = send("di", "HAVE pink cotton 10x20")
+    trade("ann", "red", "blue")
+    join("bo")
+    _ = send("bo", "HAVE blue cotton 10x20")
+    wait(3s)
+
+    // Bo's need calls for a round a second later, and Di's comes at about that time.
+    replies = simulate(
+      only: [],
+      () => tasks.all(
+        () => send("bo", "NEED red cotton 10x20"),
+        () => {
+          wait(Duration.from_ms(990 + Sim.below(30)))
+          send("di", "NEED gold cotton 10x20")
+        },
+      ),
+    )
+    expect replies == ("OK need 7", "OK need 8")
+    wait(5s)
+    for name in ["ann", "di"] { expect send(name, "RINGS").count("waiting for") == 1 }
   })
 }
 

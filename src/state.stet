@@ -244,6 +244,7 @@ pub fn State.open_ring(edit self, proposed: Ring) -> RingId? {
   require proposed.status is :open and proposed.agreed.is_empty()
 
   claim if (old self).is_valid() { @is_valid() }
+  claim if result is not none { @market_version() > (old self).market_version() }
 
   // **No repeats.** A ring is opened exactly when its listings are free and it was never rejected.
   spec is_free = every handover in proposed.handovers {
@@ -275,7 +276,7 @@ pub fn State.open_ring(edit self, proposed: Ring) -> RingId? {
 
 // Returns the ring as it now stands. Once it's swapped, its pieces and needs are gone.
 pub fn State.agree(edit self, member: Name, id: RingId) -> Ring {
-  claim if succeeds and (old self).is_valid() { @is_valid() }
+  claim if succeeds and (old self).is_valid() { @is_valid() and @version_follows(old self) }
   claim if succeeds {
     @rings.row(id) == result and @rings.differs_only_at(old @rings, id)
   }
@@ -330,6 +331,7 @@ fn State.set_holder(edit self, ring: Ring, holder: RingId?) {
   }
 
   claim @count(:listings) == (old self).count(:listings)
+  claim @market_version() > (old self).market_version()
 
   for handover in ring.handovers {
     _ = @listings.update(handover.piece_id, listing => { listing.ring = holder })

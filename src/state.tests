@@ -131,3 +131,19 @@ test "a change can't agree for everyone at once, or take an agreement away or re
 
   expect broken_rule_from(before, state => state.rings.put(2, replacement)) == rule
 }
+
+test "a change that the matcher has to hear of can't leave the market's version as it was" {
+  rule = "a change to the market moves its version on"
+  expect broken_rule(state => {
+    version = state.market_version()
+    match each("list", "drop", "reject") {
+      "list" => _ = state.add_listing(:piece(piece("di", "red")))
+      "drop" => state.drop_listing("bo", 3)
+      else => state.reject("cy", 2)
+    }
+
+    state.counters.put(Counter.market_changes.name, version)
+  }) == rule
+
+  expect broken_rule(state => state.counters.put(Counter.market_changes.name, 0)) == rule
+}

@@ -30,8 +30,22 @@ pub State is saved_state.Stored {
     kept_rings_new = tx.keeps_rule("a rejected ring isn't proposed again", rings_are_new)
     proved require kept_rings_new
 
+    // The matcher sleeps until the version moves.
+    market_is_same = after.listings.all_changes(
+      before.listings,
+      (_, was, now) => free_item(was) == free_item(now),
+    )
+      and after.rings.all_changes(
+        before.rings,
+        (_, _, now) => now?.status is not some(:rejected(_)),
+      )
+    version_follows = after.market_version() > before.market_version()
+      or (after.market_version() == before.market_version() and market_is_same)
+    tx.guard_rule("a change to the market moves its version on", version_follows)
+
     if not tx.skips_proof {
       proved require if before.is_valid() { after.is_valid() }
+      proved require if before.is_valid() { version_follows }
     }
   }
 }
@@ -52,7 +66,27 @@ fn is_one_answer(earlier: Ring, later: Ring) -> Bool {
   earlier.has_member(member) and later.agreed == earlier.agreed + [member]
 }
 
-spec fn State.is_valid(self) -> Bool { @no_piece_is_promised_twice() and @listings_match_rings() }
+fn free_item(listing: Listing?) -> Item? {
+  found = try listing
+  if found.ring is none { found.item } else { none }
+}
+
+pub spec fn State.version_follows(self, before: State) -> Bool {
+  spec has_same_listings = every id: ListingId {
+    free_item(@listings.row(id)) == free_item(before.listings.row(id))
+  }
+
+  spec has_same_rejections = every id: RingId {
+    if @rings.row(id)?.status is some(:rejected(_)) { @rings.row(id) == before.rings.row(id) }
+  }
+
+  @market_version() > before.market_version()
+    or (@market_version() == before.market_version() and has_same_listings and has_same_rejections)
+}
+
+pub spec fn State.is_valid(self) -> Bool {
+  @no_piece_is_promised_twice() and @listings_match_rings()
+}
 
 // **One ring each.** Two rings share a piece only if one of them was rejected.
 spec fn State.no_piece_is_promised_twice(self) -> Bool {

@@ -147,3 +147,9 @@ test "a change that the matcher has to hear of can't leave the market's version 
 
   expect broken_rule(state => state.counters.put(Counter.market_changes.name, 0)) == rule
 }
+
+test "a listing can't be reworded, given to someone else, or put in an earlier place in line" {
+  rule = "a listing starts at the back of the line, and is never reworded"
+  item = each(Item.need(need("bo", "red", "1x1")), :need(need("di", "red")))
+  expect broken_rule(state => state.listings.put(each(0, 4), Listing { item })) == rule
+}

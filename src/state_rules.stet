@@ -30,6 +30,17 @@ pub State is saved_state.Stored {
     kept_rings_new = tx.keeps_rule("a rejected ring isn't proposed again", rings_are_new)
     proved require kept_rings_new
 
+    listings_are_fixed = after.listings.all_changes(before.listings, (id, was, now) => {
+      later = now else return true
+      if was is some(earlier) { later.item == earlier.item } else { id > before.count(:listings) }
+    })
+
+    kept_listings_fixed = tx.keeps_rule(
+      "a listing starts at the back of the line, and is never reworded",
+      listings_are_fixed,
+    )
+    proved require kept_listings_fixed
+
     // The matcher sleeps until the version moves.
     market_is_same = after.listings.all_changes(
       before.listings,
@@ -85,7 +96,7 @@ pub spec fn State.version_follows(self, before: State) -> Bool {
 }
 
 pub spec fn State.is_valid(self) -> Bool {
-  @no_piece_is_promised_twice() and @listings_match_rings()
+  @no_piece_is_promised_twice() and @listings_match_rings() and @only_open_rings_hold()
 }
 
 // **One ring each.** Two rings share a piece only if one of them was rejected.
@@ -103,16 +114,29 @@ spec fn State.no_piece_is_promised_twice(self) -> Bool {
   }
 }
 
-// An open ring holds each of its listings. A swapped piece is off the list, and its number won't be
-// given out again.
+// An open ring holds each of its listings, just as their owners listed them. A swapped piece or
+// need is off the list, and its number won't be given out again.
 spec fn State.listings_match_rings(self) -> Bool {
   @numbers_are_counted() and every id: RingId {
     if @rings.row(id) is some(each) {
       every handover in each.handovers {
         if each.status is :open {
-          @holds(id, handover.piece_id) and @holds(id, handover.need_id)
-        } and if each.status is :swapped { @is_gone(handover.piece_id) }
+          @listings.row(handover.piece_id) == Listing { item: :piece(handover.piece), ring: id }
+            and @listings.row(handover.need_id) == Listing { item: :need(handover.need), ring: id }
+        }
+          and if each.status is :swapped {
+            @is_gone(handover.piece_id) and @is_gone(handover.need_id)
+          }
       }
+    }
+  }
+}
+
+// **Nothing is stuck.** A listing is kept off the market only by an open ring that it's in.
+spec fn State.only_open_rings_hold(self) -> Bool {
+  every id: ListingId {
+    if @listings.row(id) is some(listing) and listing.ring is some(holder) {
+      @rings.row(holder) is some(each) and each.status is :open and each.has_listing(id)
     }
   }
 }
@@ -121,10 +145,6 @@ spec fn State.numbers_are_counted(self) -> Bool {
   every id: ListingId {
     if @listings.row(id) is not none { id <= @count(:listings) }
   }
-}
-
-spec fn State.holds(self, ring_id: RingId, id: ListingId) -> Bool {
-  @listings.row(id) is some(listing) and listing.ring == ring_id
 }
 
 spec fn State.is_gone(self, id: ListingId) -> Bool {

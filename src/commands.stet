@@ -103,7 +103,7 @@ spec fn answers_only_as(member: Name, change: Change, before: State, after: Stat
   }
 }
 
-// A new post says what she typed, in the room that she named. Only her own posts can be pushed out.
+// A new post says what she typed, in the room that she named. It can only push out her own there.
 spec fn talks_only_as(member: Name, change: Change, before: State, after: State) -> Bool {
   every id: PostId {
     after.rooms.post_at(id) == before.rooms.post_at(id) or match after.rooms.post_at(id) {
@@ -114,7 +114,11 @@ spec fn talks_only_as(member: Name, change: Change, before: State, after: State)
         :swapped => change == :agree(post.ring)
         :opened => false
       }
-      none => before.rooms.post_at(id)?.event is some(:said(by, _)) and by == member
+      none => before.rooms.post_at(id) is some(removed)
+        and removed.event is :said(by, _)
+        and by == member
+        and change is :say(ring_id, _)
+        and removed.ring == ring_id
     }
   }
 }

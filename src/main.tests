@@ -456,3 +456,44 @@ test "a flood of talk pushes out only its own author's oldest messages" {
     expect missed == "* ring 1: bo says: Hello\n{kept}"
   })
 }
+
+// ## Privacy
+
+// Bo shares ring 1 with Ann, and Di is in no ring. Ring 2 is between Ann and Cy, who hands over
+// `cloth`, and they then send `secret_lines`. Returns all that Bo and Di can find out afterward.
+fn seen_by_outsiders(cloth: Str, secret_lines: [(Text, Text)]) -> List<Text> {
+  var seen = List<Text>()
+  with_server(() => {
+    open_pair()
+    expect send("ann", "SAY 1 Is it prewashed?") == "OK"
+    for name in ["cy", "di"] { join(name) }
+    _ = send("ann", "HAVE gold silk 5x5\nNEED {cloth}")
+    _ = send("cy", "HAVE {cloth}\nNEED gold silk 5x5")
+    wait(2s)
+    expect send("cy", "RINGS") == "- ring 2 (ann, cy): waiting for ann, cy\nOK"
+    for (name, lines) in secret_lines { expect not send(name, lines).contains("ERR") }
+
+    probes = ["LIST", "RINGS", "SHOW 1", "SHOW 2", "AGREE 2", "REJECT 2", "SAY 2 Hi", "DROP 5"]
+    for name in ["bo", "di"] {
+      seen.push(news_at_login("{name} again", name))
+      for line in probes[..] + ["HAVE tan wool 1x1", "SAY 1 Hi"] {
+        seen.push(exchange(name, "{line}\n"))
+      }
+    }
+  })
+
+  seen
+}
+
+test "an outsider can't tell what a ring hands over, how it was answered or what's said in it" {
+  flood = "SAY 2 Tuesday?\n".repeat(70)
+  secrets: List<List<(Text, Text)>> = [
+    [("cy", "AGREE 2")],
+    [("cy", "AGREE 2"), ("ann", "AGREE 2")],
+    [("ann", "SAY 2 Not that one"), ("ann", "REJECT 2")],
+    [("ann", flood), ("ann", flood), ("ann", flood)],
+  ]
+  seen = seen_by_outsiders("teal linen 7x8", each(secrets))
+  expect seen == seen_by_outsiders("pink wool 3x3", [])
+  expect seen[0].ends_with("* ring 1: ann says: Is it prewashed?")
+}

@@ -4,8 +4,9 @@ import server/store
 import ./ring { Ring, RingId }
 import ./words { Message, Name }
 
-// Her older messages are forgotten. So a flood of talk can only push out its own author's words.
-const messages_kept_per_member = 200
+// Her older messages in that room are forgotten. So a flood of talk can only push out its own
+// author's words, and nobody in her other rooms can tell that it happened.
+const messages_kept_per_member_and_room = 200
 
 pub type PostId = Int  // Posts are numbered from 1, across all rooms.
 
@@ -22,19 +23,20 @@ pub data Post { ring: RingId, readers: List<Name>, event: Event }
 
 data PostIndexes {
   reader: store.Index<(Name, PostId)>,
-  author: store.Index<Name>,
+  author: store.Index<(Name, RingId)>,
   conversation: store.Index<RingId>,
 }
 
 PostIndexes is store.Indexes<PostId, Post> {
   fn add_keys(edit self, id: PostId, post: Post) {
-    claim every name: Name {
-      @author.has(name) == ((old @author).has(name) or (post.event is :said(by, _) and by == name))
+    claim every key: (Name, RingId) {
+      @author.has(key)
+        == ((old @author).has(key) or (post.event is :said(by, _) and key == (by, post.ring)))
     }
 
     for name in post.readers { @reader.add((name, id)) }
     if post.event is :said(author, _) {
-      @author.add(author)
+      @author.add((author, post.ring))
       @conversation.add(post.ring)
     }
   }
@@ -57,12 +59,15 @@ pub spec fn Rooms.post_at(self, id: PostId) -> Post? { @posts.row(id) }
 pub fn Rooms.inbox(self, member: Name) -> Inbox { @inboxes.get(member) else Inbox {} }
 
 pub fn Rooms.post(edit self, ring_id: RingId, ring: Ring, event: Event) {
-  // It adds only this post, and can only remove an earlier message by the same author.
+  // It adds only this post, and can only remove an earlier message by its author in its room.
   claim every id: PostId {
     @post_at(id) == (old self).post_at(id) or match @post_at(id) {
       some(added) =>
         (old self).post_at(id) is none and added.ring == ring_id and added.event == event
-      none => (old self).post_at(id)?.event is some(:said(author, _)) and event.author() == author
+      none => (old self).post_at(id) is some(removed)
+        and removed.ring == ring_id
+        and removed.event is :said(author, _)
+        and event.author() == author
     }
   }
 
@@ -72,8 +77,8 @@ pub fn Rooms.post(edit self, ring_id: RingId, ring: Ring, event: Event) {
 
   @posts.insert(id, Post { ring: ring_id, readers, event })
   if event is :said(author, _)
-      and @posts.count_by(it => it.author, author) > messages_kept_per_member {
-    @posts.remove(@posts.all_with_key(it => it.author, author).limit(1).keys()[0])
+      and @posts.count_by(it => it.author, (author, ring_id)) > messages_kept_per_member_and_room {
+    @posts.remove(@posts.all_with_key(it => it.author, (author, ring_id)).limit(1).keys()[0])
   }
 }
 

@@ -2,7 +2,7 @@
 // a draft of the State, which is discarded if the change is refused.
 import ./fabric { ListingId, Need, Piece }
 import ./protocol { Change, Query }
-import ./ring { Ring, RingId }
+import ./ring { RingId }
 import ./rooms { PostId }
 import ./state { Item, State }
 import ./wording
@@ -33,13 +33,13 @@ pub fn apply(edit state: State, member: Name, change: Change) -> Outcome {
         and was.item.owner() == member
         and was.ring is none)
     :agree(id) => succeeds
-      == (her_ring(old state, member, id) is some(was)
+      == ((old state).her_ring(member, id) is some(was)
         and was.status is :open
         and not was.agreed.has(member))
     :reject(id) =>
-      succeeds == (her_ring(old state, member, id) is some(was) and was.status is :open)
+      succeeds == ((old state).her_ring(member, id) is some(was) and was.status is :open)
     :say(id, _) =>
-      succeeds == (her_ring(old state, member, id) is some(was) and was.status is not :rejected(_))
+      succeeds == ((old state).her_ring(member, id) is some(was) and was.status is not :rejected(_))
   }
 
   match change {
@@ -61,10 +61,6 @@ pub fn apply(edit state: State, member: Name, change: Change) -> Outcome {
   }
 
   Outcome {}
-}
-
-spec fn her_ring(state: State, member: Name, id: RingId) -> Ring? {
-  if state.ring_at(id) is some(ring) and ring.has_member(member) { ring } else { none }
 }
 
 // A new listing is hers, and is what she typed. An old one changes only if it's hers and she drops
@@ -130,7 +126,7 @@ pub fn answer(state: State, member: Name, query: Query) -> Text {
       state.rings_of(member, rings_listed).map(((id, ring)) => wording.status_line(id, ring))
     :show(id) => {
       ring = state.ring_for(member, id)
-      said = state.rooms.conversation(id).flat_map(post => wording.news_lines(post, ring))
+      said = state.rooms.conversation(id).flat_map(((_, post)) => wording.news_lines(post, ring))
       [wording.status_line(id, ring)] + wording.handover_lines(id, ring) + said
     }
   }

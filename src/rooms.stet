@@ -2,6 +2,7 @@
 // been told.
 import server/store
 import ./ring { Ring, RingId }
+import ./walks
 import ./words { Message, Name }
 
 // Her older messages in that room are forgotten. So a flood of talk can only push out its own
@@ -22,19 +23,28 @@ pub fn Event.author(self) -> Name? {
 pub data Post { ring: RingId, readers: List<Name>, event: Event }
 
 data PostIndexes {
-  reader: store.Index<(Name, PostId)>,
+  reader: store.Index<Name>,
   author: store.Index<(Name, RingId)>,
   conversation: store.Index<RingId>,
 }
 
 PostIndexes is store.Indexes<PostId, Post> {
-  fn add_keys(edit self, id: PostId, post: Post) {
+  fn add_keys(edit self, _id: PostId, post: Post) {
     claim every key: (Name, RingId) {
       @author.has(key)
         == ((old @author).has(key) or (post.event is :said(by, _) and key == (by, post.ring)))
     }
 
-    for name in post.readers { @reader.add((name, id)) }
+    claim every name: Name {
+      @reader.has(name) == ((old @reader).has(name) or post.readers.has(name))
+    }
+
+    claim every room: RingId {
+      @conversation.has(room)
+        == ((old @conversation).has(room) or (post.event is :said(..) and post.ring == room))
+    }
+
+    for name in post.readers { @reader.add(name) }
     if post.event is :said(author, _) {
       @author.add((author, post.ring))
       @conversation.add(post.ring)
@@ -83,13 +93,48 @@ pub fn Rooms.post(edit self, ring_id: RingId, ring: Ring, event: Event) {
 }
 
 // Returns what has been said in a ring's room, oldest first.
-pub fn Rooms.conversation(self, ring_id: RingId) -> List<Post> {
-  @posts.all_with_key(it => it.conversation, ring_id).values()
+pub fn Rooms.conversation(self, ring_id: RingId) -> List<(PostId, Post)> {
+  claim every (id, post) in result {
+    @post_at(id) == post and post.ring == ring_id and post.event is :said(..)
+  }
+
+  claim every id: PostId {
+    if @post_at(id) is some(post) and post.ring == ring_id and post.event is :said(..) {
+      result.has((id, post))
+    }
+  }
+
+  claim result.strictly_sorted((a, b) => a.0 < b.0)
+
+  @posts.all_with_key(it => it.conversation, ring_id).to_list()
 }
 
 // Returns the first `limit` of a member's posts that come after `last`.
 pub fn Rooms.posts_after(self, member: Name, last: PostId, limit: Size) -> List<(PostId, Post)> {
-  @posts.all_by(it => it.reader).under(member).after((member, last)).limit(limit).to_list()
+  claim every (id, post) in result { @post_at(id) == post }
+  claim walks.is_first(
+    result.map(row => row.0),
+    limit,
+    id => id > last and @post_at(id) is some(post) and post.readers.has(member),
+    (a, b) => a < b,
+  )
+
+  walk = @posts.all_with_key(it => it.reader, member).after(last)
+  prove every id: PostId {
+    if walk.plan.rows.has(id) { id > last }
+  }
+
+  prove every id: PostId {
+    if walk.plan.rows.get(id) is some(post) { @post_at(id) == post and post.readers.has(member) }
+  }
+
+  prove every id: PostId {
+    if id > last and @post_at(id) is some(post) and post.readers.has(member) {
+      walk.plan.rows.has(id)
+    }
+  }
+
+  walk.limit(limit).to_list()
 }
 
 // She may have two connections, so the other one may have got further.

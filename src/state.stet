@@ -8,6 +8,7 @@ import ./refusal { Refusal }
 import ./ring { Ring, RingId }
 import ./rooms { Rooms }
 import ./search { Market }
+import ./walks
 import ./words { Message, Name }
 
 pub const max_members = 1_000
@@ -33,6 +34,10 @@ data RingIndexes {
 RingIndexes is store.Indexes<RingId, Ring> {
   fn add_keys(edit self, _id: RingId, ring: Ring) {
     claim @is_rejected.has(true) == ((old @is_rejected).has(true) or ring.status is :rejected(_))
+    claim every name: Name {
+      @member.has(name) == ((old @member).has(name) or ring.has_member(name))
+    }
+
     claim every key: Int {
       @fingerprint.has(key)
         == ((old @fingerprint).has(key)
@@ -68,6 +73,14 @@ pub fn State.new() -> State { State {} }
 pub spec fn State.listing_at(self, id: ListingId) -> Listing? { @listings.row(id) }
 pub spec fn State.ring_at(self, id: RingId) -> Ring? { @rings.row(id) }
 
+pub spec fn State.her_listing(self, member: Name, id: ListingId) -> Listing? {
+  if @listings.row(id) is some(listing) and listing.item.owner() == member { listing } else { none }
+}
+
+pub spec fn State.her_ring(self, member: Name, id: RingId) -> Ring? {
+  if @rings.row(id) is some(each) and each.has_member(member) { each } else { none }
+}
+
 fn State.count(self, counter: Counter) -> Int { @counters.get(counter.name) else 0 }
 
 fn State.advance(edit self, counter: Counter) -> ignorable Int {
@@ -98,6 +111,14 @@ pub fn Item.owner(self) -> Name {
 }
 
 pub fn State.listings_of(self, member: Name) -> List<(ListingId, Listing)> {
+  // It has exactly her listings, oldest first.
+  claim every (id, listing) in result { @her_listing(member, id) == listing }
+  claim every id: ListingId {
+    if @her_listing(member, id) is some(listing) { result.has((id, listing)) }
+  }
+
+  claim result.strictly_sorted((a, b) => a.0 < b.0)
+
   @listings.all_with_key(it => it.owner, member).to_list()
 }
 
@@ -186,6 +207,11 @@ pub fn State.market(self) -> Market {
 // To anyone who isn't in it, a ring looks like one that doesn't exist.
 pub fn State.ring_for(self, member: Name, id: RingId) -> Ring {
   claim if succeeds { result.has_member(member) }
+  claim if @her_ring(member, id) is some(hers) {
+    succeeds and result == hers
+  } else {
+    fails :missing
+  }
 
   found = @rings.get(id) else fail Refusal.missing
   if not found.has_member(member) { fail Refusal.missing }
@@ -194,11 +220,17 @@ pub fn State.ring_for(self, member: Name, id: RingId) -> Ring {
 
 // Returns all of a member's open rings and her `latest` rings of any kind, oldest first.
 pub fn State.rings_of(self, member: Name, latest: Size) -> List<(RingId, Ring)> {
-  var ids = @rings.all_with_key(it => it.member, member).reversed().limit(latest).keys()
+  var ids = @latest_rings(member, latest)
   ids.append(@listings_of(member).filter_map(((_, listing)) => listing.ring))
   ids.sort()
   ids.dedup()
   @rings.get_all(ids)
+}
+
+pub fn State.latest_rings(self, member: Name, limit: Size) -> List<RingId> {
+  claim walks.is_first(result, limit, id => @her_ring(member, id) is not none, (a, b) => a > b)
+
+  @rings.all_with_key(it => it.member, member).reversed().limit(limit).keys()
 }
 
 spec fn State.has_rejected(self, proposed: Ring) -> Bool {

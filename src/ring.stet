@@ -65,7 +65,11 @@ pub fn Ring.of(handovers: [Handover]) -> Ring? {
   Ring { handovers }
 }
 
-pub fn Ring.members(self) -> List<Name> { @handovers.map(handover => handover.giver()) }
+pub fn Ring.members(self) -> List<Name> {
+  claim every name: Name { result.has(name) == @has_member(name) }
+
+  @handovers.map(handover => handover.giver())
+}
 
 pub fn Ring.has_member(self, name: Name) -> Bool {
   claim result == any handover in @handovers { handover.need.owner == name }

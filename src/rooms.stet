@@ -22,6 +22,12 @@ pub fn Event.author(self) -> Name? {
 
 pub data Post { ring: RingId, readers: List<Name>, event: Event }
 
+// Whether its readers are exactly this ring's members.
+pub fn Post.is_for(self, ring: Ring) -> Bool {
+  @readers.all(name => ring.has_member(name))
+    and ring.handovers.all(handover => @readers.has(handover.piece.owner))
+}
+
 data PostIndexes {
   reader: store.Index<Name>,
   author: store.Index<(Name, RingId)>,
@@ -66,14 +72,21 @@ pub fn Rooms.new() -> Rooms { Rooms {} }
 
 pub spec fn Rooms.post_at(self, id: PostId) -> Post? { @posts.row(id) }
 
+// For the rules on every change. `was` is none for a new post, and `now` for one that's removed.
+pub inline fn Rooms.all_changes(self, before: Rooms, rule: fn(Post?, Post?) -> Bool) -> Bool {
+  @posts.all_changes(before.posts, (_, was, now) => rule(was, now))
+}
+
 pub fn Rooms.inbox(self, member: Name) -> Inbox { @inboxes.get(member) else Inbox {} }
 
 pub fn Rooms.post(edit self, ring_id: RingId, ring: Ring, event: Event) {
   // It adds only this post, and can only remove an earlier message by its author in its room.
   claim every id: PostId {
     @post_at(id) == (old self).post_at(id) or match @post_at(id) {
-      some(added) =>
-        (old self).post_at(id) is none and added.ring == ring_id and added.event == event
+      some(added) => (old self).post_at(id) is none
+        and added.ring == ring_id
+        and added.event == event
+        and added.is_for(ring)
       none => (old self).post_at(id) is some(removed)
         and removed.ring == ring_id
         and removed.event is :said(author, _)

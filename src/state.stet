@@ -239,16 +239,29 @@ spec fn State.has_rejected(self, proposed: Ring) -> Bool {
   }
 }
 
-// Whether the only change to the rings since `before` is that some were opened, and none of those
-// repeats a rejected one.
+// Whether the only change to the rings and their rooms since `before` is that some were opened, and
+// none of those repeats a rejected one.
 pub spec fn State.has_only_opened_since(self, before: State) -> Bool {
-  every id: RingId {
+  spec rings_are_new = every id: RingId {
     if before.rings.row(id) is none and @rings.row(id) is some(opened) {
       opened.status is :open and not before.has_rejected(opened)
     } else {
       @rings.row(id) == before.rings.row(id)
     }
   }
+
+  spec posts_announce_them = every id: rooms.PostId {
+    if before.rooms.post_at(id) is none and @rooms.post_at(id) is some(post) {
+      post.event is :opened
+        and before.rings.row(post.ring) is none
+        and @rings.row(post.ring) is some(opened)
+        and post.is_for(opened)
+    } else {
+      @rooms.post_at(id) == before.rooms.post_at(id)
+    }
+  }
+
+  rings_are_new and posts_announce_them
 }
 
 // Every other change waits for this, so it mustn't read all that the ring's members have rejected.
@@ -276,6 +289,7 @@ pub fn State.open_ring(edit self, proposed: Ring) -> RingId? {
   require proposed.status is :open and proposed.agreed.is_empty()
 
   claim if (old self).is_valid() { @is_valid() }
+  claim @has_only_opened_since(old self)
   claim if result is not none { @market_version() > (old self).market_version() }
 
   // **No repeats.** A ring is opened exactly when its listings are free and it was never rejected.

@@ -153,3 +153,15 @@ test "a listing can't be reworded, given to someone else, or put in an earlier p
   item = each(Item.need(need("bo", "red", "1x1")), :need(need("di", "red")))
   expect broken_rule(state => state.listings.put(each(0, 4), Listing { item })) == rule
 }
+
+test "a post can't be sent to an outsider, or made in an outsider's name" {
+  rule = "a post is by and for its ring's members, and is never edited"
+  expect broken_rule(state => state.say("ann", 2, "Hello")) is none
+  expect broken_rule(state => {
+    state.rooms.post(each(2, 3), state.ring_for("ann", 1), :said("ann", "Hello"))
+  }) == rule
+
+  expect broken_rule(state => {
+    state.rooms.post(2, state.ring_for("ann", 2), each(rooms.Event.said("bo", "Hi"), :agreed("bo")))
+  }) == rule
+}

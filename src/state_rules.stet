@@ -54,6 +54,20 @@ pub State is saved_state.Stored {
       or (after.market_version() == before.market_version() and market_is_same)
     tx.guard_rule("a change to the market moves its version on", version_follows)
 
+    posts_stay_inside = after.rooms.all_changes(before.rooms, (was, now) => {
+      post = now else return true
+      room = after.rings.get(post.ring) else return false
+      was is none
+        and post.is_for(room)
+        and post.event.author().map(author => room.has_member(author)) != false
+    })
+
+    kept_posts_inside = tx.keeps_rule(
+      "a post is by and for its ring's members, and is never edited",
+      posts_stay_inside,
+    )
+    proved require kept_posts_inside
+
     if not tx.skips_proof {
       proved require if before.is_valid() { after.is_valid() }
       proved require if before.is_valid() { version_follows }
@@ -96,7 +110,10 @@ pub spec fn State.version_follows(self, before: State) -> Bool {
 }
 
 pub spec fn State.is_valid(self) -> Bool {
-  @no_piece_is_promised_twice() and @listings_match_rings() and @only_open_rings_hold()
+  @no_piece_is_promised_twice()
+    and @listings_match_rings()
+    and @only_open_rings_hold()
+    and @posts_match_rings()
 }
 
 // **One ring each.** Two rings share a piece only if one of them was rejected.
@@ -137,6 +154,14 @@ spec fn State.only_open_rings_hold(self) -> Bool {
   every id: ListingId {
     if @listings.row(id) is some(listing) and listing.ring is some(holder) {
       @rings.row(holder) is some(each) and each.status is :open and each.has_listing(id)
+    }
+  }
+}
+
+spec fn State.posts_match_rings(self) -> Bool {
+  every id: rooms.PostId {
+    if @rooms.post_at(id) is some(post) {
+      @rings.row(post.ring) is some(room) and post.is_for(room)
     }
   }
 }

@@ -8,7 +8,7 @@ import ./state { Item, State }
 import ./wording
 import ./words { Name }
 
-const rings_listed = 50
+pub const rings_listed = 50
 
 // `printed` is for the server's own output, once the change is saved.
 pub data Outcome { reply: Text = "OK", printed: List<Text> = [] }

@@ -10,6 +10,7 @@ import server/listener
 import server/saved_state
 import ./commands
 import ./matcher
+import ./privacy
 import ./ring
 import ./rooms
 import ./state { database }

@@ -2,12 +2,13 @@
 import server/listener
 import server/rules
 import ./protocol
-import ./rooms { PostId }
+import ./ring { Ring }
+import ./rooms { Post, PostId }
 import ./state { database, State }
 import ./wording
 import ./words { Name }
 
-const posts_per_batch = 100
+pub const posts_per_batch = 100
 
 // `sent` is the last post that this connection has sent.
 pub type Feed { member: Name, sent: PostId }
@@ -21,7 +22,11 @@ pub fn Feed.new(member: Name) -> Feed {
 pub fn Feed.read_line(edit self, edit connection: listener.Connection) -> List<u8> {
   loop {
     latest = database.state().rooms.inbox(@member).latest
-    while @sent < latest { connection.send(@next_batch(database.state())) }
+    while @sent < latest {
+      batch = batch_after(database.state(), @member, @sent)
+      @sent = batch.last
+      connection.send(batch.text)
+    }
 
     news = database.watch(state => state.rooms.inbox(@member).latest > @sent) catch e {
       Log.line("can't watch for news: {e}")
@@ -36,16 +41,21 @@ pub fn Feed.read_line(edit self, edit connection: listener.Connection) -> List<u
   }
 }
 
-fn Feed.next_batch(edit self, state: State) -> Text {
-  var text = ""
-  posts = state.rooms.posts_after(@member, @sent, posts_per_batch)
-  for (_, post) in posts {
-    ring = state.ring_for(@member, post.ring) catch _ { panic("a post's readers are in its ring") }
-    for line in wording.news_lines(post, ring) { text.add("* {line}\n") }
-  }
+// Some of a member's news, up to and including the post `last`.
+pub data Batch { text: Text, last: PostId }
 
-  @sent = posts.last()?.0 else state.rooms.inbox(@member).latest
-  text
+pub fn batch_after(state: State, member: Name, sent: PostId) -> Batch {
+  posts = state.rooms.posts_after(member, sent, posts_per_batch)
+  texts = posts.map(((_, post)) => post_text(post, room_of(state, member, post)))
+  Batch { text: texts.join(""), last: posts.last()?.0 else state.rooms.inbox(member).latest }
+}
+
+fn room_of(state: State, member: Name, post: Post) -> Ring {
+  state.ring_for(member, post.ring) catch _ { panic("a post's readers are in its ring") }
+}
+
+fn post_text(post: Post, room: Ring) -> Text {
+  wording.news_lines(post, room).map(line => "* {line}\n").join("")
 }
 
 // A write to a dead connection succeeds, so news only counts as told once she has sent a line after

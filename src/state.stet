@@ -220,11 +220,19 @@ pub fn State.ring_for(self, member: Name, id: RingId) -> Ring {
 
 // Returns all of a member's open rings and her `latest` rings of any kind, oldest first.
 pub fn State.rings_of(self, member: Name, latest: Size) -> List<(RingId, Ring)> {
-  var ids = @latest_rings(member, latest)
-  ids.append(@listings_of(member).filter_map(((_, listing)) => listing.ring))
+  claim result.map(row => row.0) == merge_ids(@latest_rings(member, latest), @listings_of(member))
+  claim every (id, each) in result { @her_ring(member, id) == each }
+
+  ids = merge_ids(@latest_rings(member, latest), @listings_of(member))
+  ids.map(id => (id, @ring_for(member, id) catch _ { panic("her listings are only in her rings") }))
+}
+
+// Adds the rings that hold these listings.
+fn merge_ids(take ids: List<RingId>, listings: [(ListingId, Listing)]) -> List<RingId> {
+  ids.append(listings.filter_map(((_, listing)) => listing.ring))
   ids.sort()
   ids.dedup()
-  @rings.get_all(ids)
+  ids
 }
 
 pub fn State.latest_rings(self, member: Name, limit: Size) -> List<RingId> {

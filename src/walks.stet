@@ -19,3 +19,49 @@ pub spec fn is_first(
 
   ids.size <= limit and ids.all(is_wanted) and is_in_order and skips_none
 }
+
+pub proof fn first_ids_agree(
+  a: [Int],
+  b: [Int],
+  limit: Int,
+  is_wanted: fn(Int) -> Bool,
+  comes_before: fn(Int, Int) -> Bool,
+) {
+  require is_first(a, limit, is_wanted, comes_before), is_first(b, limit, is_wanted, comes_before)
+  require every x: Int {
+    every y: Int { not (comes_before(x, y) and comes_before(y, x)) }
+  }
+
+  claim a == b
+
+  agree_up_to(a, b, limit, is_wanted, comes_before, min(a.size, b.size))
+  prove if a.size < b.size { is_wanted(b[a.size]) and not a.has(b[a.size]) }
+  prove if b.size < a.size { is_wanted(a[b.size]) and not b.has(a[b.size]) }
+}
+
+proof fn agree_up_to(
+  a: [Int],
+  b: [Int],
+  limit: Int,
+  is_wanted: fn(Int) -> Bool,
+  comes_before: fn(Int, Int) -> Bool,
+  count: Int,
+) {
+  require is_first(a, limit, is_wanted, comes_before), is_first(b, limit, is_wanted, comes_before)
+  require every x: Int {
+    every y: Int { not (comes_before(x, y) and comes_before(y, x)) }
+  }
+
+  require 0 <= count <= min(a.size, b.size)
+  decreases count
+
+  claim every i in 0..count { a[i] == b[i] }
+
+  if count > 0 {
+    spec at = count - 1
+    agree_up_to(a, b, limit, is_wanted, comes_before, at)
+    prove is_wanted(a[at]) and is_wanted(b[at])
+    prove a[at] == b[at] or comes_before(b[at], a[at])
+    prove a[at] == b[at] or comes_before(a[at], b[at])
+  }
+}

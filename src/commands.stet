@@ -4,7 +4,7 @@ import ./fabric { ListingId, Need, Piece }
 import ./protocol { Change, Query }
 import ./ring { RingId }
 import ./rooms { PostId }
-import ./state { Item, State }
+import ./state { Item, Listing, State }
 import ./wording
 import ./words { Name }
 
@@ -18,6 +18,13 @@ pub fn apply(edit state: State, member: Name, change: Change) -> Outcome {
   claim if succeeds { lists_only_as(member, change, old state, state) }
   claim if succeeds { answers_only_as(member, change, old state, state) }
   claim if succeeds { talks_only_as(member, change, old state, state) }
+
+  // Only the members of the ring that she names have any news of it.
+  claim every other: Name {
+    if succeeds and not names_ring_of(change, old state, other) {
+      state.rooms.inbox(other) == (old state).rooms.inbox(other)
+    }
+  }
 
   claim if succeeds and (old state).is_valid() { state.version_follows(old state) }
 
@@ -63,34 +70,44 @@ pub fn apply(edit state: State, member: Name, change: Change) -> Outcome {
   Outcome {}
 }
 
+pub spec fn names_ring_of(change: Change, state: State, member: Name) -> Bool {
+  change is :agree(id) | :reject(id) | :say(id, _) and state.her_ring(member, id) is not none
+}
+
 // A new listing is hers, and is what she typed. An old one changes only if it's hers and she drops
 // it, or if it's in the ring that she answers.
-spec fn lists_only_as(member: Name, change: Change, before: State, after: State) -> Bool {
+pub spec fn lists_only_as(member: Name, change: Change, before: State, after: State) -> Bool {
   every id: ListingId {
     after.listing_at(id) == before.listing_at(id) or match (before.listing_at(id), change) {
       (none, :have(fabric, cut)) =>
         after.listing_at(id)?.item == Item.piece(Piece { owner: member, fabric, cut })
       (none, :need(fabric, smallest, may_turn)) =>
         after.listing_at(id)?.item == Item.need(Need { owner: member, fabric, smallest, may_turn })
-      (some(listing), :drop(dropped)) => id == dropped and listing.item.owner() == member
-      (some(_), :agree(ring_id) | :reject(ring_id)) =>
-        before.ring_at(ring_id) is some(ring) and ring.has_member(member) and ring.has_listing(id)
+      (some(listing), :drop(dropped)) =>
+        id == dropped and listing.item.owner() == member and after.listing_at(id) is none
+      (some(listing), :agree(ring_id) | :reject(ring_id)) => before.her_ring(member, ring_id)
+          is some(ring)
+        and ring.has_listing(id)
+        and after.listing_at(id)
+          == if change is :agree(_) { none } else { Listing { item: listing.item } }
       else => false
     }
   }
 }
 
 // The ring that she answers gets her answer and no other, and every other ring is left alone.
-spec fn answers_only_as(member: Name, change: Change, before: State, after: State) -> Bool {
+pub spec fn answers_only_as(member: Name, change: Change, before: State, after: State) -> Bool {
   every id: RingId {
     if change == :agree(id) {
       before.ring_at(id) is some(was)
         and after.ring_at(id) is some(now)
+        and now.handovers == was.handovers
         and now.agreed == was.agreed + [member]
         and now.status is not :rejected(_)
     } else if change == :reject(id) {
       before.ring_at(id) is some(was)
         and after.ring_at(id) is some(now)
+        and now.handovers == was.handovers
         and now.agreed == was.agreed
         and now.status == :rejected(member)
     } else {
@@ -100,10 +117,10 @@ spec fn answers_only_as(member: Name, change: Change, before: State, after: Stat
 }
 
 // A new post says what she typed, in the room that she named. It can only push out her own there.
-spec fn talks_only_as(member: Name, change: Change, before: State, after: State) -> Bool {
+pub spec fn talks_only_as(member: Name, change: Change, before: State, after: State) -> Bool {
   every id: PostId {
     after.rooms.post_at(id) == before.rooms.post_at(id) or match after.rooms.post_at(id) {
-      some(post) => match post.event {
+      some(post) => before.rooms.post_at(id) is none and match post.event {
         :said(by, message) => by == member and change == :say(post.ring, message)
         :agreed(by) => by == member and change == :agree(post.ring)
         :rejected(by) => by == member and change == :reject(post.ring)

@@ -57,6 +57,45 @@ pub fn queries_hide_other_rings(a: State, b: State, member: Name, query: Query) 
   reply_to_query(a, member, query) == reply_to_query(b, member, query)
 }
 
+fn reply_to_change(edit state: State, member: Name, change: Change) -> Reply {
+  outcome = commands.apply(edit state, member, change) catch reason { return :refused(reason) }
+  :answered(outcome.reply)
+}
+
+// So does every change. A new listing's number does show how many the guild has made.
+pub fn changes_hide_other_rings(edit a: State, edit b: State, member: Name, change: Change) -> Bool
+    fails nothing {
+  proved require look_alike(a, b, member), a.last_listing_id() == b.last_listing_id()
+
+  claim result
+
+  proof listings_agree(a, b, member)
+  reply_to_change(edit a, member, change) == reply_to_change(edit b, member, change)
+}
+
+// Nothing that others do outside her rings is copied to where she could see it.
+pub fn others_leave_no_trace(edit state: State, member: Name, other: Name, change: Change) {
+  proved require state.is_valid(),
+    other != member,
+    not commands.names_ring_of(change, state, member)
+
+  claim if succeeds { look_alike(old state, state, member) }
+
+  _ = commands.apply(edit state, other, change)
+  proof listings_untouched(old state, state, member, other, change)
+  proof rooms_untouched(old state, state, member, other, change)
+}
+
+// Nor is a ring that's opened without her.
+pub fn opening_leaves_no_trace(edit state: State, member: Name, proposed: Ring) {
+  require proposed.status is :open and proposed.agreed.is_empty()
+  proved require state.is_valid(), not proposed.has_member(member)
+
+  claim look_alike(old state, state, member)
+
+  _ = state.open_ring(proposed)
+}
+
 // She's told the same news, however far she had got.
 pub fn news_hides_other_rings(a: State, b: State, member: Name, sent: PostId) -> Bool {
   proved require a.is_valid(), b.is_valid(), look_alike(a, b, member)
@@ -151,4 +190,29 @@ proof fn conversations_agree(a: State, b: State, member: Name, id: RingId) {
   if a.her_ring(member, id) is not none {
     same_members_sorted(a.rooms.conversation(id), b.rooms.conversation(id), (x, y) => x.0 < y.0)
   }
+}
+
+proof fn listings_untouched(
+  before: State,
+  after: State,
+  member: Name,
+  other: Name,
+  change: Change,
+) {
+  require before.is_valid(), other != member, not commands.names_ring_of(change, before, member)
+  require commands.lists_only_as(other, change, before, after)
+  require if change is :agree(id) | :reject(id) { before.ring_at(id)?.status is some(:open) }
+
+  claim every id: ListingId {
+    before.her_listing(member, id) == after.her_listing(member, id)
+  }
+}
+
+proof fn rooms_untouched(before: State, after: State, member: Name, other: Name, change: Change) {
+  require not commands.names_ring_of(change, before, member)
+  require commands.answers_only_as(other, change, before, after)
+  require commands.talks_only_as(other, change, before, after)
+
+  claim every id: RingId { before.her_ring(member, id) == after.her_ring(member, id) }
+  claim every id: PostId { her_post(before, member, id) == her_post(after, member, id) }
 }

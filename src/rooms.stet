@@ -94,6 +94,10 @@ pub fn Rooms.post(edit self, ring_id: RingId, ring: Ring, event: Event) {
     }
   }
 
+  claim every name: Name {
+    ring.has_member(name) or @inbox(name) == (old self).inbox(name)
+  }
+
   id = (@posts.all().reversed().limit(1).keys().first() else 0) + 1
   readers = ring.members()
   for reader in readers { @inboxes.put(reader, Inbox { ..@inbox(reader), latest: id }) }

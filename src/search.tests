@@ -179,3 +179,37 @@ test "the search agrees with the plain version, as more and more rings are rejec
 
   expect sizes_seen == Set.of([2, 3, 4])
 }
+
+// Sets of members are bits, so idle members push the others past the first few words of them.
+test "it agrees in a large guild with two materials, and a limit keeps the first rings" (
+  seed: u64,
+  idle_members: u8,
+) {
+  busy = random_market(seed)
+  var rng = random.new(seed), market = Market {}
+  for (id, offered) in busy.pieces {
+    for _ in 0..Int(idle_members) / busy.pieces.size {
+      place = market.pieces.size
+      market.pieces.push((id * 1_000 + place - 999, piece(Name("idle-{place}"), "unwanted")))
+    }
+
+    market.pieces.push((id * 1_000, Piece { ..offered, fabric: redrawn(offered.fabric, edit rng) }))
+  }
+
+  for (id, wanted) in busy.needs {
+    market.needs.push((id * 1_000, Need { ..wanted, fabric: redrawn(wanted.fabric, edit rng) }))
+  }
+
+  for _ in 0..4 {
+    expected = plain_search(market)
+    for limit in [0, 1, 2, 100] {
+      expect find_rings(market, limit) == expected.first_items(limit)
+    }
+
+    market.rejected.push(rng.choice(expected) else break)
+  }
+}
+
+fn redrawn(cloth: Fabric, edit rng: random.Rng) -> Fabric {
+  if rng.below(5) == 0 { Fabric { ..cloth, material: "wool" } } else { cloth }
+}

@@ -68,6 +68,18 @@ test "when two people want one name at once, one of them gets it" {
   })
 }
 
+test "an address may try to join fifty times an hour" {
+  with_server(() => {
+    dial("ann")
+    expect not send("ann", "JOIN ann quilt\n".repeat(50)).contains("ERR slow")
+    expect send("ann", "JOIN ann flying geese") == Refusal.slow.line()
+    expect send("ann", "QUIT") == "BYE"
+    wait(1h)
+    dial("later")
+    expect send("later", "JOIN ann flying geese") == "OK welcome, ann"
+  })
+}
+
 test "a stranger's line that isn't a command closes the connection" {
   with_server(() => {
     dial("stranger")

@@ -69,6 +69,12 @@ test "an open ring is listed however many newer ones there are" {
   expect state.rings_of("ann", 0).map(((id, _)) => id) == [1]
 }
 
+test "the guild holds a thousand members" {
+  var state = State {}
+  for number in 0..1_000 { state.add_member(Name("m{number}"), "hash") }
+  expect state.add_member("ann", "hash") fails :full
+}
+
 // ## Breaking the rules on purpose, which the commands never do
 
 // Ring 1 was rejected by Bo, and ring 2 is open between Ann and Cy.

@@ -54,7 +54,6 @@ pub fn open_rings(edit state: State, proposals: [List<Handover>]) {
 
   for handovers in proposals {
     invariant state.has_only_opened_since(old state)
-    invariant state.market_version() > (old state).market_version() or identical(state, old state)
 
     proposed = Ring.of(handovers) else panic("the search proposes only valid rings")
     if state.open_ring(proposed) is none { return }

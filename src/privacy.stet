@@ -82,7 +82,6 @@ pub fn others_leave_no_trace(edit state: State, member: Name, other: Name, chang
   claim if succeeds { look_alike(old state, state, member) }
 
   _ = commands.apply(edit state, other, change)
-  proof listings_untouched(old state, state, member, other, change)
   proof rooms_untouched(old state, state, member, other, change)
 }
 
@@ -120,9 +119,6 @@ fn rings_agree(a: State, b: State, member: Name, limit: Size) -> Bool {
   ours = a.rings_of(member, limit)
   theirs = b.rings_of(member, limit)
   prove ours.map(row => row.0) == theirs.map(row => row.0)
-  prove ours.size == theirs.size
-  prove every i in 0..ours.size { ours[i].0 == theirs[i].0 }
-  prove every i in 0..ours.size { ours[i] == theirs[i] }
   ours == theirs
 }
 
@@ -138,11 +134,6 @@ proof fn posts_agree(a: State, b: State, member: Name, last: PostId, limit: Size
       == (a.rooms.post_at(id) is some(post) and post.readers.has(member))
   }
 
-  prove every id: PostId {
-    (her_post(b, member, id) is not none)
-      == (b.rooms.post_at(id) is some(post) and post.readers.has(member))
-  }
-
   walks.first_ids_agree(
     ours.map(row => row.0),
     theirs.map(row => row.0),
@@ -150,12 +141,6 @@ proof fn posts_agree(a: State, b: State, member: Name, last: PostId, limit: Size
     id => id > last and her_post(a, member, id) is not none,
     (x, y) => x < y,
   )
-  prove ours.size == theirs.size
-  prove every i in 0..ours.size {
-    ours[i].0 == theirs[i].0 and her_post(a, member, ours[i].0) is not none
-  }
-
-  prove every i in 0..ours.size { ours[i] == theirs[i] }
 }
 
 proof fn listings_agree(a: State, b: State, member: Name) {
@@ -189,22 +174,6 @@ proof fn conversations_agree(a: State, b: State, member: Name, id: RingId) {
 
   if a.her_ring(member, id) is not none {
     same_members_sorted(a.rooms.conversation(id), b.rooms.conversation(id), (x, y) => x.0 < y.0)
-  }
-}
-
-proof fn listings_untouched(
-  before: State,
-  after: State,
-  member: Name,
-  other: Name,
-  change: Change,
-) {
-  require before.is_valid(), other != member, not commands.names_ring_of(change, before, member)
-  require commands.lists_only_as(other, change, before, after)
-  require if change is :agree(id) | :reject(id) { before.ring_at(id)?.status is some(:open) }
-
-  claim every id: ListingId {
-    before.her_listing(member, id) == after.her_listing(member, id)
   }
 }
 

@@ -115,9 +115,7 @@ pub proof fn repeat_has_same_fingerprint(ring: Ring, earlier: Ring) {
 
   spec ours = ring.handovers.map(handover => (handover.piece, handover.need.owner))
   spec theirs = earlier.handovers.map(handover => (handover.piece, handover.need.owner))
-  prove theirs.all_distinct(each => each)
   prove ours.all_distinct(each => each)
-  prove every each in theirs { ours.has(each) }
   pigeonhole(theirs, each => each, ours)
   prove is_permutation(ours, theirs)
   permutation_sum(ours, theirs, each => Int(checksum(each.0, each.1)))

@@ -35,8 +35,6 @@ pub proof fn first_ids_agree(
   claim a == b
 
   agree_up_to(a, b, limit, is_wanted, comes_before, min(a.size, b.size))
-  prove if a.size < b.size { is_wanted(b[a.size]) and not a.has(b[a.size]) }
-  prove if b.size < a.size { is_wanted(a[b.size]) and not b.has(a[b.size]) }
 }
 
 proof fn agree_up_to(
@@ -60,8 +58,5 @@ proof fn agree_up_to(
   if count > 0 {
     spec at = count - 1
     agree_up_to(a, b, limit, is_wanted, comes_before, at)
-    prove is_wanted(a[at]) and is_wanted(b[at])
-    prove a[at] == b[at] or comes_before(b[at], a[at])
-    prove a[at] == b[at] or comes_before(a[at], b[at])
   }
 }

@@ -28,7 +28,8 @@ pub fn apply(edit state: State, member: Name, change: Change) -> Outcome {
 
   claim if succeeds and (old state).is_valid() { state.version_follows(old state) }
 
-  // Refusing everything would meet those, so this says when a change is accepted.
+  // Refusing everything would meet those, so this says when a change is accepted. For HAVE and
+  // NEED, that's only tested.
   claim match change {
     :have(..) | :need(..) => if succeeds {
       any id: ListingId {
@@ -85,14 +86,17 @@ pub spec fn lists_only_as(member: Name, change: Change, before: State, after: St
         after.listing_at(id)?.item == Item.need(Need { owner: member, fabric, smallest, may_turn })
       (some(listing), :drop(dropped)) =>
         id == dropped and listing.item.owner() == member and after.listing_at(id) is none
-      (some(listing), :agree(ring_id) | :reject(ring_id)) => before.her_ring(member, ring_id)
-          is some(ring)
-        and ring.has_listing(id)
-        and after.listing_at(id)
-          == if change is :agree(_) { none } else { Listing { item: listing.item } }
+      (some(_), :agree(ring_id)) =>
+        is_in_her_ring(before, member, ring_id, id) and after.listing_at(id) is none
+      (some(listing), :reject(ring_id)) => is_in_her_ring(before, member, ring_id, id)
+        and after.listing_at(id) == Listing { item: listing.item }
       else => false
     }
   }
+}
+
+spec fn is_in_her_ring(state: State, member: Name, ring_id: RingId, id: ListingId) -> Bool {
+  state.her_ring(member, ring_id) is some(ring) and ring.has_listing(id)
 }
 
 // The ring that she answers gets her answer and no other, and every other ring is left alone.

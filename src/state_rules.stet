@@ -42,14 +42,11 @@ pub State is saved_state.Stored {
     proved require kept_listings_fixed
 
     // The matcher sleeps until the version moves.
-    market_is_same = after.listings.all_changes(
-      before.listings,
-      (_, was, now) => free_item(was) == free_item(now),
-    )
-      and after.rings.all_changes(
-        before.rings,
-        (_, _, now) => now?.status is not some(:rejected(_)),
-      )
+    has_same_listings =
+      after.listings.all_changes(before.listings, (_, was, now) => free_item(was) == free_item(now))
+    has_same_rejections =
+      after.rings.all_changes(before.rings, (_, _, now) => now?.status is not some(:rejected(_)))
+    market_is_same = has_same_listings and has_same_rejections
     version_follows = after.market_version() > before.market_version()
       or (after.market_version() == before.market_version() and market_is_same)
     tx.guard_rule("a change to the market moves its version on", version_follows)
@@ -96,6 +93,7 @@ fn free_item(listing: Listing?) -> Item? {
   if found.ring is none { found.item } else { none }
 }
 
+// The rule on the version, for claims on the code that makes a change.
 pub spec fn State.version_follows(self, before: State) -> Bool {
   spec has_same_listings = every id: ListingId {
     free_item(@listings.row(id)) == free_item(before.listings.row(id))

@@ -98,16 +98,21 @@ async def fill(shape):
     )
 
 
-for name in sys.argv[1:] or SHAPES:
-    print(f"{name}:", flush=True)
-    random.seed(1)
-    with tempfile.TemporaryDirectory() as folder:
-        command = [os.environ["PROGRAM"], "--listen", f"127.0.0.1:{PORT}", "--data", folder]
-        server = subprocess.Popen(command, stdout=subprocess.PIPE)
-        try:
-            server.stdout.readline()
-            asyncio.run(asyncio.wait_for(fill(SHAPES[name]), 400))
-            server.terminate()
-            assert server.wait(20) == 0
-        finally:
-            server.kill()
+def run_shapes(shapes, run, seconds):
+    for name in sys.argv[1:] or shapes:
+        print(f"{name}:", flush=True)
+        random.seed(1)
+        with tempfile.TemporaryDirectory() as folder:
+            command = [os.environ["PROGRAM"], "--listen", f"127.0.0.1:{PORT}", "--data", folder]
+            server = subprocess.Popen(command, stdout=subprocess.PIPE)
+            try:
+                server.stdout.readline()
+                asyncio.run(asyncio.wait_for(run(shapes[name]), seconds))
+                server.terminate()
+                assert server.wait(20) == 0
+            finally:
+                server.kill()
+
+
+if __name__ == "__main__":
+    run_shapes(SHAPES, fill, 400)

@@ -1,0 +1,88 @@
+#!/usr/bin/env python3
+# Has the guild reject every ring that it's offered, until there are none left. It checks that each
+# possible ring was offered exactly once, and prints how long a new ring and a reply then take.
+#
+#     PROGRAM=path/to/server PORT=7000 slow/many_rejections.py [SHAPE]
+import asyncio
+import re
+import sys
+import time
+
+sys.dont_write_bytecode = True
+from full_guild import Member, run_shapes
+
+HANDOVER = re.compile(r"\* ring (\d+): (.*) \(piece ")
+
+# Each shape is a number of groups, the members in each, and how many pieces each member has.
+# Everyone also has 50 needs, and the search meets each of her rejected rings once for each need.
+SHAPES = {"pairs": (450, 2, 15), "fours": (240, 4, 4)}
+
+
+class Listener(Member):
+    """Puts each ring's number and handovers in a queue, once she has heard them all."""
+
+    def __init__(self, size):
+        self.size = size
+
+    async def listen(self, reader, rings):
+        handovers = []
+        while line := (await reader.readline()).decode():
+            if line.startswith(("OK", "ERR")):
+                self.replies.put_nowait(line)
+            elif rings is not None and (match := HANDOVER.match(line)):
+                handovers.append(match[2])
+                if len(handovers) == self.size:
+                    rings.put_nowait((match[1], frozenset(handovers)))
+                    handovers = []
+
+    async def change(self, *lines):
+        replies = await self.ask(*lines)
+        assert all(reply.startswith("OK") for reply in replies), replies
+
+
+async def reject_all(shape):
+    group_count, size, piece_count = shape
+    groups = [[Listener(size) for _ in range(size)] for _ in range(group_count)]
+    offered = [asyncio.Queue() for _ in groups]
+    for g, group in enumerate(groups):
+        for m, member in enumerate(group):
+            reply = await member.connect(g * size + m, offered[g] if m == 0 else None)
+            assert reply.startswith("OK"), reply
+
+    async def reject_in(g):
+        for m, member in enumerate(groups[g]):
+            await member.change(*[f"NEED c{g} m{(m + 1) % size} 1x1"] * 50)
+            await member.change(*[f"HAVE c{g} m{m} {i + 1}x9" for i in range(piece_count)])
+        rejected = set()
+        while len(rejected) < piece_count**size:
+            ring, handovers = await offered[g].get()
+            assert handovers not in rejected, handovers
+            rejected.add(handovers)
+            await groups[g][len(rejected) % size].change(f"REJECT {ring}")
+        return len(rejected)
+
+    began = time.monotonic()
+    total = sum(await asyncio.gather(*map(reject_in, range(group_count))))
+    took = time.monotonic() - began
+
+    # These two have waited least, so the search goes through every rejection before their ring.
+    ann, bo, last_ring = Listener(2), Listener(2), asyncio.Queue()
+    await ann.connect(group_count * size, last_ring)
+    await bo.connect(group_count * size + 1, None)
+    await ann.change("HAVE last one 1x1", "NEED last two 1x1")
+    await bo.change("HAVE last two 1x1", "NEED last one 1x1")
+    listed, slowest = time.monotonic(), 0
+    while last_ring.empty():
+        asked = time.monotonic()
+        await bo.ask("LIST")
+        slowest = max(slowest, time.monotonic() - asked)
+        await asyncio.sleep(0.02)
+
+    assert all(rings.empty() for rings in offered), "a rejected ring came back"
+    print(
+        f"{total} rings rejected in {took:.0f} s, a new ring {time.monotonic() - listed:.1f} s "
+        f"later, slowest reply {slowest:.2f} s"
+    )
+
+
+run_shapes(SHAPES, reject_all, 1800)

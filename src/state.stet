@@ -342,6 +342,15 @@ pub fn State.agree(edit self, member: Name, id: RingId) -> Ring {
       and result.agreed == was.agreed + [member]
   }
 
+  claim every post_id: rooms.PostId {
+    if succeeds and @rooms.post_at(post_id) != (old @rooms).post_at(post_id) {
+      (old @rooms).post_at(post_id) is none
+        and @rooms.post_at(post_id) is some(post)
+        and post.ring == id
+        and (post.event == :agreed(member) or post.event is :swapped)
+    }
+  }
+
   var answered = @ring_for(member, id)
   answered.agree(member)
   @rings.put(id, answered)

@@ -5,6 +5,8 @@
 - **How short is a "short" ring?** Here it has two to four people.
 - **Should a ring expire?** The spec gives no deadline, so there's none. If someone never answers, anyone else in the ring can reject it.
 - **Who counts as a member?** Here it's anyone who can reach the server and joins with a name and a password. Nobody can remove a member or reset a password.
+- **May outsiders know that a ring exists?** Rings and listings are numbered across the guild, so a gap shows that others were made. And if a ring is rejected, one of its pieces may be offered to an outsider, who can then guess that it was just freed. Here that's allowed.
+- **Should the guild's storage have a limit for each member?** Rings are kept for good, and each of their rooms keeps up to 200 messages from each member. Only her pace and the server's memory limit that. Each rejection also slows later searches a little.
 
 ## Rules that must always hold
 1. Every piece that I'm offered is my color and material, and at least my size. It's turned sideways only if I allowed that.
@@ -17,6 +19,7 @@
 
 ## Other rules
 - Waiting is counted for each need, from when it was listed. A rejection doesn't cost it its place.
+- Rings are chosen from the lists as they stood when the search began. A listing that's added or freed during a search waits for the next one, however old it is.
 - A color or a material is one word of up to 32 bytes, such as `sky-blue`. Words match only if they're spelled alike, apart from capitals, so `navy` isn't `blue`.
 - A size has up to three decimal places, and is at most 100,000 inches each way.
 - A piece is handed over whole. If several of a member's pieces would do, her oldest is offered.

@@ -264,6 +264,27 @@ test "a listing is matched even if it comes while a round is being saved" {
   })
 }
 
+// Eve's need is the oldest. Each round finds her a ring, and she has dropped its piece by the time
+// that it's opened. The slow disk stands in for a long search.
+test "a member who keeps dropping her pieces doesn't hold up other people's rings" {
+  with_server(() => {
+    join("eve")
+    _ = send("eve", "HAVE gold cotton 10x20\n".repeat(50) + "NEED pink cotton 10x20")
+    for name in ["pat", "ann", "bo"] { join(name) }
+    _ = send("pat", "HAVE pink cotton 10x20")
+    _ = send("ann", "HAVE red cotton 10x20\nNEED blue cotton 10x20")
+    _ = send("bo", "HAVE blue cotton 10x20")
+
+    set_disk_fault(:slow(700ms))
+    _ = send("eve", List.filled_by(50, i => "DROP {i + 1}").join("\n"))
+    _ = send("pat", "NEED gold cotton 10x20")
+    _ = send("bo", "NEED red cotton 10x20")
+    wait(10s)
+    set_disk_fault(:ok)
+    expect send("ann", "RINGS").contains("(ann, bo): waiting for ann, bo")
+  })
+}
+
 // ## Answering
 
 // Opens ring 1, between Ann and Bo.

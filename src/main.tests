@@ -285,6 +285,56 @@ test "a member who keeps dropping her pieces doesn't hold up other people's ring
   })
 }
 
+// What a member does next to her lists, where she begins with 40 pieces and 40 needs.
+type Churn = drop_piece | drop_need | list_piece | list_need | reject
+
+// Repeats `habit` for 40 lines, each time with her oldest listing or the next ring.
+fn churn_lines(habit: [Churn]) -> Text {
+  var pieces = 0, needs = 40, rings = 0
+  lines = List.filled_by(40, i => match habit[i % habit.size] {
+    :drop_piece => {
+      pieces += 1
+      "DROP {pieces}"
+    }
+    :drop_need => {
+      needs += 1
+      "DROP {needs}"
+    }
+    :list_piece => "HAVE gold cotton 11x20"
+    :list_need => "NEED pink cotton 9x20"
+    :reject => {
+      rings += 1
+      "REJECT {rings}"
+    }
+  })
+
+  lines.join("\n")
+}
+
+type SaveMs = Int where 400 <= it <= 900
+
+test "whatever those ahead of them do, two members who can swap soon get their ring" (
+  first: Churn,
+  then: Churn?,
+  save_ms: SaveMs,
+) {
+  with_server(() => {
+    for name in ["eve", "pat", "ann", "bo"] { join(name) }
+    _ = send("eve", "HAVE gold cotton 10x20\n".repeat(40) + "NEED pink cotton 10x20\n".repeat(40))
+    _ = send("pat", "HAVE pink cotton 10x20")
+    _ = send("ann", "HAVE red cotton 10x20\nNEED blue cotton 10x20")
+    _ = send("bo", "HAVE blue cotton 10x20")
+
+    set_disk_fault(:slow(Duration.from_ms(save_ms)))
+    _ = send("eve", churn_lines([first, then else first]))
+    _ = send("pat", "NEED gold cotton 10x20")
+    _ = send("bo", "NEED red cotton 10x20")
+    wait(8s)
+    set_disk_fault(:ok)
+    expect send("ann", "RINGS").contains("(ann, bo): waiting for ann, bo")
+  })
+}
+
 // ## Answering
 
 // Opens ring 1, between Ann and Bo.

@@ -20,6 +20,7 @@
 ## Other rules
 - Waiting is counted for each need, from when it was listed. A rejection doesn't cost it its place.
 - Rings are chosen from the lists as they stood when the search began. A listing that's added or freed during a search waits for the next one, however old it is.
+- If a listing is dropped while a search is finding it a ring, the search is run again, so that the others in that ring keep their turn. If it happens again in that second search, the rings behind it go ahead.
 - A color or a material is one word of up to 32 bytes, such as `sky-blue`. Words match only if they're spelled alike, apart from capitals, so `navy` isn't `blue`.
 - A size has up to three decimal places, and is at most 100,000 inches each way.
 - A piece is handed over whole. If several of a member's pieces would do, her oldest is offered.

@@ -41,11 +41,9 @@ test "whatever members do, every proposal opens, and none is one that they rejec
       if not outcome.printed.is_empty() { swaps += 1 }
       if change is :reject(id) { rejected.add(as_told(state.ring_for(member, id))) }
 
-      proposals = search.find_rings(state.market(), 100)
-      expect proposals.all(
-        handovers => Ring.of(handovers) is some(new) and not rejected.has(as_told(new))
-      )
-      matcher.open_rings(edit state, proposals)
+      proposals = matcher.propose(state.market())
+      expect proposals.all(new => not rejected.has(as_told(new)))
+      expect matcher.open_rings(edit state, proposals, :stop)
       expect search.find_rings(state.market(), 100).is_empty()
     }
 

@@ -285,6 +285,25 @@ test "a member who keeps dropping her pieces doesn't hold up other people's ring
   })
 }
 
+// The first search gives Bo's piece to Ann and Cy's to Di, who has waited less.
+test "a member keeps her turn when the piece that was found for her is dropped meanwhile" {
+  with_server(() => {
+    for name in ["ann", "bo", "cy", "di"] { join(name) }
+    _ = send("ann", "NEED blue cotton 10x20\nHAVE red cotton 10x20")
+    _ = send("bo", "HAVE blue cotton 10x20")
+    _ = send("di", "NEED blue cotton 10x20\nHAVE red cotton 10x20")
+    _ = send("cy", "HAVE blue cotton 10x20")
+    wait(3s)
+
+    for name in ["bo", "cy"] { _ = send(name, "NEED red cotton 10x20") }
+    set_disk_fault(:slow(1.5s))
+    expect send("bo", "DROP 3") == "OK"
+    set_disk_fault(:ok)
+    wait(5s)
+    expect send("cy", "RINGS") == "- ring 1 (ann, cy): waiting for ann, cy\nOK"
+  })
+}
+
 // What a member does next to her lists, where she begins with 40 pieces and 40 needs.
 type Churn = drop_piece | drop_need | list_piece | list_need | reject
 

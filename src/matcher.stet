@@ -2,7 +2,7 @@
 import cores
 import tasks
 import server/rules
-import ./ring { Handover, Ring }
+import ./ring { Ring }
 import ./search
 import ./state { database, State }
 
@@ -37,25 +37,49 @@ fn wait_for_change(version: Int) {
   _ = news.key.wait_until(forever, () => news.is_due())
 }
 
-// A round that's cut short fails, so that it's tried again.
+// What to do at a proposal that's out of date, because a listing was dropped during the search.
+pub type OnStale = stop | skip
+
+// The other members of a stale proposal come before those of the later ones, so it searches again
+// for them. It does that only once, or a member who kept dropping things would hold everyone up.
 fn run_round() {
-  market = database.state().market()
-  proposals = cores.compute(() => search.find_rings(market, max_rings_per_round))
-    else fail NoAnswer {}
-  if proposals.is_empty() { return }
-  database.change(rules.no_caller(), (state, _) => open_rings(edit state, proposals))
+  claim if succeeds { last search_and_open returned true }
+
+  if not search_and_open(:stop) { _ = search_and_open(:skip) }
 }
 
-// Stops at a proposal that's out of date, since its members come before those of the later ones.
-// Whatever outdated it has also called for another round.
-pub fn open_rings(edit state: State, proposals: [List<Handover>]) {
+// Returns false if it held any proposals back. If it's cut short it fails, and so is tried again.
+fn search_and_open(on_stale: OnStale) -> Bool {
+  claim if succeeds and on_stale is :skip { result }
+
+  market = database.state().market()
+  proposals = cores.compute(() => propose(market)) else fail NoAnswer {}
+  if proposals.is_empty() { return true }
+  database.change(rules.no_caller(), (state, _) => open_rings(edit state, proposals, on_stale))
+}
+
+pub fn propose(market: search.Market) -> List<Ring> {
+  search.find_rings(market, max_rings_per_round)
+    .map(handovers => Ring.of(handovers) else panic("the search proposes only valid rings"))
+}
+
+// Returns false if it stopped at a stale proposal.
+pub fn open_rings(edit state: State, proposals: [Ring], on_stale: OnStale) -> Bool {
   claim state.has_only_opened_since(old state)
   claim state.market_version() > (old state).market_version() or identical(state, old state)
 
-  for handovers in proposals {
-    invariant state.has_only_opened_since(old state)
-
-    proposed = Ring.of(handovers) else panic("the search proposes only valid rings")
-    if state.open_ring(proposed) is none { return }
+  // **Nobody is held up.** Unless it stops, it leaves no proposal that could still be opened.
+  claim if on_stale is :skip { result }
+  claim if result {
+    every proposed in proposals { not state.can_open(proposed) }
   }
+
+  for at, proposed in proposals {
+    invariant state.has_only_opened_since(old state)
+    invariant every earlier in proposals[..at] { not state.can_open(earlier) }
+
+    if state.open_ring(proposed) is none and on_stale is :stop { return false }
+  }
+
+  true
 }

@@ -248,6 +248,16 @@ spec fn State.has_rejected(self, proposed: Ring) -> Bool {
   }
 }
 
+// Whether its pieces and needs are listed and free, and it was never rejected.
+pub spec fn State.can_open(self, proposed: Ring) -> Bool {
+  spec is_free = every handover in proposed.handovers {
+    @listings.row(handover.piece_id) == Listing { item: :piece(handover.piece) }
+      and @listings.row(handover.need_id) == Listing { item: :need(handover.need) }
+  }
+
+  is_free and not @has_rejected(proposed)
+}
+
 // Whether the only change to the rings and their rooms since `before` is that some were opened, and
 // none of those repeats a rejected one.
 pub spec fn State.has_only_opened_since(self, before: State) -> Bool {
@@ -301,13 +311,17 @@ pub fn State.open_ring(edit self, proposed: Ring) -> RingId? {
   claim @has_only_opened_since(old self)
   claim if result is not none { @market_version() > (old self).market_version() }
 
-  // **No repeats.** A ring is opened exactly when its listings are free and it was never rejected.
-  spec is_free = every handover in proposed.handovers {
-    (old @listings).row(handover.piece_id) == Listing { item: :piece(handover.piece) }
-      and (old @listings).row(handover.need_id) == Listing { item: :need(handover.need) }
+  // It takes no listing away and frees none. It only holds this ring's.
+  claim every id: ListingId {
+    if result is not none and proposed.has_listing(id) {
+      (old @listings).row(id) is some(was) and @listings.row(id) == Listing { ..was, ring: result }
+    } else {
+      @listings.row(id) == (old @listings).row(id)
+    }
   }
 
-  claim (result is not none) == (is_free and not (old self).has_rejected(proposed))
+  // **No repeats.** A ring is opened exactly when its listings are free and it was never rejected.
+  claim (result is not none) == (old self).can_open(proposed)
   claim match result {
     some(opened) => (old @rings).row(opened) is none
       and @rings.row(opened) == proposed

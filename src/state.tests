@@ -39,12 +39,16 @@ test "a piece that's in an open ring can't be put in another, or dropped" {
   expect state.drop_listing("ann", each(1, 2)) fails :held
 }
 
-test "a proposal that's out of date holds back the ones after it" {
+test "a proposal that's out of date holds back the ones after it, unless it's skipped" {
   var state = three_quilters()
   with_bo = state.best_ring()
   state.drop_listing("bo", 3)
-  matcher.open_rings(edit state, [with_bo.handovers, state.best_ring().handovers])
+  proposals = [with_bo, state.best_ring()]
+  expect not matcher.open_rings(edit state, proposals, :stop)
   expect state.rings.size() == 0
+
+  expect matcher.open_rings(edit state, proposals, :skip)
+  expect state.rings_of("ann", 9).map(((_, each)) => each.members()) == [["ann", "cy"]]
 }
 
 test "a ring that was found earlier isn't opened once it has been rejected" {

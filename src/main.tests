@@ -486,6 +486,19 @@ test "a member who was away hears what she missed, until she shows that she's th
   })
 }
 
+test "a line that she sent with her login doesn't show that she heard the news" {
+  with_server(() => {
+    open_pair()
+    expect send("ann", "QUIT") == "BYE"
+    expect send("bo", "SAY 1 Tuesday?") == "OK"
+
+    dial("dropped")
+    _ = send("dropped", "LOGIN ann flying geese\nLIST")
+    close("dropped")
+    expect news_at_login("again", "ann") == "* ring 1: bo says: Tuesday?"
+  })
+}
+
 test "a member with two connections hears the news on both" {
   with_server(() => {
     open_pair()

@@ -499,6 +499,43 @@ test "a line that she sent with her login doesn't show that she heard the news" 
   })
 }
 
+type Typed = query | change | blank | typo
+
+table typed_line(typed: Typed) -> Str {
+  :query  => "LIST\n"
+  :change => "HAVE tan wool 1x1\n"
+  :blank  => "\n"
+  :typo   => "HLEP\n"
+}
+
+// The server is busy saving while Ann types, and Bo's message is saved first. What she types comes
+// in two parts, so that the server may have read some of it and not the rest.
+test "news counts as told exactly when she sends a line after it, whatever she typed ahead" (
+  typed: [Typed; 3],
+  split: u8,
+  answers: Bool,
+) {
+  ahead = typed.map(each => Text(typed_line(each))).join("")
+  first_part = ahead.first_bytes(Int(split) % (ahead.size + 1))
+  with_server(() => {
+    open_pair()
+    _ = send("ann", "LIST")
+
+    set_disk_fault(:slow(1s))
+    _ = write_bytes("bo", "SAY 1 Tuesday?\n", 10ms)
+    _ = write_bytes("ann", "HAVE tan silk 1x1\n{first_part}", 10ms)
+    _ = write_bytes("ann", ahead.trim_prefix(first_part), 10ms)
+    set_disk_fault(:ok)
+    wait(5s)
+
+    news = "* ring 1: bo says: Tuesday?"
+    expect listen("ann").contains(news)
+    if answers { _ = send("ann", "HELP") }
+    close("ann")
+    expect news_at_login("again", "ann") == if answers { "" } else { news }
+  })
+}
+
 test "a member with two connections hears the news on both" {
   with_server(() => {
     open_pair()

@@ -28,7 +28,7 @@
 - If two identical rings are open, rejecting one leaves the other open.
 - A room stays open for talk after its swap, but not after a rejection.
 - A member's latest 200 messages in each room are kept, of up to 500 bytes each. Rings and their other news are kept for good.
-- News counts as told once she has sent a line after it. If she just hangs up, she hears it again at her next login.
+- News counts as told once she has sent a line after it. A line that she had typed ahead doesn't count. If she just hangs up, she hears it again at her next login.
 - `RINGS` lists all of her open rings and her latest 50 of any kind. `SHOW` works for older ones too.
 - The guild holds 1,000 members, each with up to 50 pieces and 50 needs.
 - A member may try 300 changes a minute, and an address may try to join 50 times an hour.

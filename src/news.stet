@@ -1,4 +1,5 @@
 // Tells a member, on one connection, what happens in her rooms.
+import tasks
 import server/listener
 import server/rules
 import ./protocol
@@ -10,8 +11,9 @@ import ./words { Name }
 
 pub const posts_per_batch = 100
 
-// `sent` is the last post that this connection has sent.
-pub type Feed { member: Name, sent: PostId }
+// `sent` is the last post that this connection has sent, and `answerable` is the last that it sent
+// before her next line began to arrive.
+pub type Feed { member: Name, sent: PostId, answerable: PostId = 0 }
 
 // Begins with whatever she missed while she was away.
 pub fn Feed.new(member: Name) -> Feed {
@@ -34,11 +36,21 @@ pub fn Feed.read_line(edit self, edit connection: listener.Connection) -> List<u
     }
 
     connection.mark_idle()
+    if @answerable < @sent and not has_typed_ahead(edit connection, news.key) {
+      @answerable = @sent
+    }
+
     line =
       connection.read_line_or(protocol.max_line_size, news.key, () => news.is_due()) else continue
     @mark_told()
     return line
   }
+}
+
+// The system may hold input that isn't in the connection's buffer yet, and a wait of 0s misses
+// that.
+fn has_typed_ahead(edit connection: listener.Connection, key: tasks.Notify) -> Bool {
+  connection.wait_for_input_or(key, 1ms, () => false) is :input
 }
 
 // Some of a member's news, up to and including the post `last`.
@@ -61,8 +73,11 @@ fn post_text(post: Post, room: Ring) -> Text {
 // A write to a dead connection succeeds, so news only counts as told once she has sent a line after
 // it. If this isn't saved, she's just told again at her next login.
 fn Feed.mark_told(self) {
-  if @sent <= database.state().rooms.inbox(@member).told { return }
-  database.change(rules.no_caller(), (state, _) => state.rooms.mark_told(@member, @sent)) catch e {
+  if @answerable <= database.state().rooms.inbox(@member).told { return }
+  database.change(
+    rules.no_caller(),
+    (state, _) => state.rooms.mark_told(@member, @answerable),
+  ) catch e {
     Log.line("can't record what a member has been told: {e}")
   }
 }

@@ -32,5 +32,6 @@
 - `RINGS` lists all of her open rings and her latest 50 of any kind. `SHOW` works for older ones too.
 - The guild holds 1,000 members, each with up to 50 pieces and 50 needs.
 - A member may try 300 changes a minute, and an address may try to join 50 times an hour.
+- Once three quarters of the server's connections are taken, an address that holds 50 gets no more.
 - A name is up to 32 ASCII letters, digits and hyphens. A password has at least 8 characters, may contain spaces, and can't be a common one.
 - The connection is closed after a line of over 1,024 bytes. Before login, it's also closed after a wrong password, a line that isn't a command, or five silent minutes.

@@ -19,6 +19,7 @@ pub const options: listener.Options = listener.Options {
   idle_timeout: 5m,
   shutdown_timeout: 4s,
   files_per_connection: 0,
+  max_per_address: 50,  // This applies only once the server is three quarters full.
   limits: tasks.Limits { cpu: :per_slice(10s), memory: account.hash_memory_bytes + (16 << 20) },
 }
 

@@ -26,4 +26,6 @@ pub fn parse_word(text: Str) -> Word? { Word.of(unicode.nfc(unicode.lower(text))
 expect parse_name("Mary-Jo2") == "mary-jo2"
 expect parse_name(each("", "mary jo", "ann:", "a".repeat(33))) is none
 expect parse_word(each("ÉCRU", "e\u{301}cru")) == "écru"
+expect parse_word(each("İpek", "I\u{307}PEK")) == "ipek"
+expect parse_word("रेशम") == "रेशम" and parse_word("ผ้าฝ้าย") == "ผ้าฝ้าย"
 expect parse_word(each("", "red\r", "a".repeat(33))) is none

@@ -29,3 +29,17 @@ expect parse_word(each("ÉCRU", "e\u{301}cru")) == "écru"
 expect parse_word(each("İpek", "I\u{307}PEK")) == "ipek"
 expect parse_word("रेशम") == "रेशम" and parse_word("ผ้าฝ้าย") == "ผ้าฝ้าย"
 expect parse_word(each("", "red\r", "a".repeat(33))) is none
+
+test "every letter and visible mark can be in a word, and a capital matches its small letter" {
+  for code in 0..=0x10_ffff {
+    c = Char.of(u32(code)) else continue
+    if unicode.is_default_ignorable(c) { continue }
+    kind = unicode.category(c).label
+    if kind.starts_with("L") {
+      expect parse_word("{c}x") is not none
+      expect parse_word("{c}x") == parse_word("{unicode.lower_char(c)}x")
+    }
+
+    if kind is "Mn" | "Mc" { expect parse_word("x{c}") is not none }
+  }
+}

@@ -29,11 +29,15 @@ pub fn apply(edit state: State, member: Name, change: Change) -> Outcome {
   claim if succeeds and (old state).is_valid() { state.version_follows(old state) }
 
   // Refusing everything would meet those, so this says when a change is accepted. For HAVE and
-  // NEED, that's only tested.
+  // NEED, that's only tested, and this says that they make exactly one listing.
   claim match change {
     :have(..) | :need(..) => if succeeds {
       any id: ListingId {
-        (old state).listing_at(id) is none and state.listing_at(id) is not none
+        (old state).listing_at(id) is none
+          and state.listing_at(id) is not none
+          and every other: ListingId {
+            other == id or state.listing_at(other) == (old state).listing_at(other)
+          }
       }
     }
     :drop(id) => succeeds

@@ -4,6 +4,7 @@ import server/credentials
 import server/listener
 import server/rate
 import server/rules
+import server/saved_state
 import ./protocol
 import ./refusal { Refusal }
 import ./state { database }
@@ -39,13 +40,20 @@ pub fn admit(edit connection: listener.Connection) -> Name? {
 }
 
 fn join(connection: listener.Connection, name: Name, password: Str) -> Name {
+  claim saved_state.Database.change.calls.size <= 1
+
   if not rate.spend(join_rate, "{connection.source()}", 1) { fail Refusal.slow }
   hash = account.check_and_hash(password, account.PasswordRules {}) catch e {
     if e.status == 400 { fail Refusal.password }
     fail e
   }
 
-  database.change(rules.no_caller(), (state, _) => state.add_member(name, hash))
+  database.change(rules.no_caller(), (state, _) => {
+    claim state.has_same_items(old state)
+
+    state.add_member(name, hash)
+  })
+
   name
 }
 

@@ -9,7 +9,9 @@ import server/account
 import server/listener
 import server/saved_state
 import ./commands
+import ./door
 import ./matcher
+import ./news
 import ./privacy
 import ./ring
 import ./rooms
@@ -24,6 +26,15 @@ claim never uses ring.Ring.reject except [commands.apply]
 claim never uses state.State.add_listing except [commands.apply]
 claim never uses state.State.drop_listing except [commands.apply]
 claim never uses rooms.Rooms.post except [commands.apply, state.State.open_ring]
+
+// The rules on saved data can't see who made a change. So only these functions make one, and each
+// claims what its change does to the listings.
+claim never uses saved_state.Database.change except [
+  talk.save,
+  door.join,
+  matcher.search_and_open,
+  news.Feed.mark_told,
+]
 
 data Options is cli.Cli {
   listen: net.Address,  // where members connect

@@ -2,6 +2,7 @@
 import cores
 import tasks
 import server/rules
+import server/saved_state
 import ./ring { Ring }
 import ./search
 import ./state { database, State }
@@ -51,11 +52,16 @@ fn run_round() {
 // Returns false if it held any proposals back. If it's cut short it fails, and so is tried again.
 fn search_and_open(on_stale: OnStale) -> Bool {
   claim if succeeds and on_stale is :skip { result }
+  claim saved_state.Database.change.calls.size <= 1
 
   market = database.state().market()
   proposals = cores.compute(() => propose(market)) else fail NoAnswer {}
   if proposals.is_empty() { return true }
-  database.change(rules.no_caller(), (state, _) => open_rings(edit state, proposals, on_stale))
+  database.change(rules.no_caller(), (state, _) => {
+    claim state.has_same_items(old state)
+
+    open_rings(edit state, proposals, on_stale)
+  })
 }
 
 pub fn propose(market: search.Market) -> List<Ring> {
@@ -65,7 +71,7 @@ pub fn propose(market: search.Market) -> List<Ring> {
 
 // Returns false if it stopped at a stale proposal.
 pub fn open_rings(edit state: State, proposals: [Ring], on_stale: OnStale) -> Bool {
-  claim state.has_only_opened_since(old state)
+  claim state.has_only_opened_since(old state) and state.has_same_items(old state)
   claim state.market_version() > (old state).market_version() or identical(state, old state)
 
   // **Nobody is held up.** Unless it stops, it leaves no proposal that could still be opened.
@@ -75,7 +81,7 @@ pub fn open_rings(edit state: State, proposals: [Ring], on_stale: OnStale) -> Bo
   }
 
   for at, proposed in proposals {
-    invariant state.has_only_opened_since(old state)
+    invariant state.has_only_opened_since(old state) and state.has_same_items(old state)
     invariant every earlier in proposals[..at] { not state.can_open(earlier) }
 
     if state.open_ring(proposed) is none and on_stale is :stop { return false }

@@ -2,6 +2,7 @@
 import tasks
 import server/listener
 import server/rules
+import server/saved_state
 import ./protocol
 import ./ring { Ring }
 import ./rooms { Post, PostId }
@@ -73,11 +74,14 @@ fn post_text(post: Post, room: Ring) -> Text {
 // A write to a dead connection succeeds, so news only counts as told once she has sent a line after
 // it. If this isn't saved, she's just told again at her next login.
 fn Feed.mark_told(self) {
+  claim saved_state.Database.change.calls.size <= 1
+
   if @answerable <= database.state().rooms.inbox(@member).told { return }
-  database.change(
-    rules.no_caller(),
-    (state, _) => state.rooms.mark_told(@member, @answerable),
-  ) catch e {
+  database.change(rules.no_caller(), (state, _) => {
+    claim state.has_same_items(old state)
+
+    state.rooms.mark_told(@member, @answerable)
+  }) catch e {
     Log.line("can't record what a member has been told: {e}")
   }
 }

@@ -150,6 +150,11 @@ pub fn State.drop_listing(edit self, member: Name, id: ListingId) {
   @advance(:market_changes)
 }
 
+// Whether no listing has been added or removed since `before`, though rings may now hold others.
+pub spec fn State.has_same_items(self, before: State) -> Bool {
+  every id: ListingId { @listings.row(id)?.item == before.listings.row(id)?.item }
+}
+
 // This changes whenever `market` may have.
 pub fn State.market_version(self) -> Int { @count(:market_changes) }
 

@@ -5,6 +5,7 @@ import server/account
 import server/listener
 import server/rate
 import server/rules
+import server/saved_state
 import ./commands
 import ./door
 import ./news
@@ -58,10 +59,15 @@ pub fn handle_connection(edit connection: listener.Connection) {
 
 fn save(member: Name, change: protocol.Change) -> Text {
   claim before commands.apply(_, who, what) { who == member and what == change }
+  claim saved_state.Database.change.calls.size <= 1
 
   if not rate.spend(change_rate, member, 1) { fail Refusal.slow }
   outcome = refusal.on_failure(() => {
-    database.change(rules.no_caller(), (state, _) => commands.apply(edit state, member, change))
+    database.change(rules.no_caller(), (state, _) => {
+      claim if succeeds { commands.lists_only_as(member, change, old state, state) }
+
+      commands.apply(edit state, member, change)
+    })
   })
 
   for line in outcome.printed { Console.print(line) }

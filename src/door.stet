@@ -14,6 +14,8 @@ const join_rate = rate.Rate { name: "joins", n: 50, per: 1h }  // from each addr
 
 // Answers lines until the caller has joined or logged in. Returns none if it's time to hang up.
 pub fn admit(edit connection: listener.Connection) -> Name? {
+  claim if succeeds and result is some(member) { join returned member or log_in returned member }
+
   connection.send("Fabric Swap Circles. JOIN or LOGIN with a name and a password, or try HELP.\n")
   loop {
     connection.mark_idle()
@@ -40,6 +42,7 @@ pub fn admit(edit connection: listener.Connection) -> Name? {
 }
 
 fn join(connection: listener.Connection, name: Name, password: Str) -> Name {
+  claim if succeeds { result == name and saved_state.Database.change returned _ }
   claim saved_state.Database.change.calls.size <= 1
 
   if not rate.spend(join_rate, "{connection.source()}", 1) { fail Refusal.slow }
@@ -50,6 +53,7 @@ fn join(connection: listener.Connection, name: Name, password: Str) -> Name {
 
   database.change(rules.no_caller(), (state, _) => {
     claim state.has_same_items(old state)
+    claim if succeeds { not (old state).has_member(name) and state.has_member(name) }
 
     state.add_member(name, hash)
   })
@@ -58,6 +62,12 @@ fn join(connection: listener.Connection, name: Name, password: Str) -> Name {
 }
 
 fn log_in(connection: listener.Connection, name: Name, password: Str) -> Name {
+  claim if succeeds {
+    result == name and account.authenticate_conn returned :known(_)
+  }
+
+  claim before credentials.wrap_password(who, typed) { who == name and typed == password.bytes }
+
   given = credentials.wrap_password(name, password)
   match account.authenticate_conn(connection.socket, given, find_member) {
     :known(_) => name

@@ -72,6 +72,7 @@ pub fn State.new() -> State { State {} }
 // The rows, for other modules' claims. Their code can't call these.
 pub spec fn State.listing_at(self, id: ListingId) -> Listing? { @listings.row(id) }
 pub spec fn State.ring_at(self, id: RingId) -> Ring? { @rings.row(id) }
+pub spec fn State.has_member(self, name: Name) -> Bool { @members.row(name) is not none }
 pub spec fn State.last_listing_id(self) -> ListingId { @count(:listings) }
 
 pub spec fn State.her_listing(self, member: Name, id: ListingId) -> Listing? {

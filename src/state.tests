@@ -102,6 +102,17 @@ fn broken_rule_from(before: State, make_edit: fn(edit State) fails Refusal) -> T
   tx.broken_rule.map(rule => "{rule.text()}")
 }
 
+test "a member can't be removed, or given another password" {
+  rule = "a member keeps her name and her password"
+  var before = State {}
+  before.add_member("ann", "hash")
+  expect broken_rule_from(before, state => state.add_member("bo", "other")) is none
+  expect broken_rule_from(before, state => state.members.remove("ann")) == rule
+  expect broken_rule_from(before, state => state.members.put("ann", Member {
+    password_hash: "other",
+  })) == rule
+}
+
 test "a ring can't be forgotten, reopened, given other handovers or opened already agreed" {
   rule = "a ring starts unanswered, keeps its handovers, and closes for good"
   with_bo = three_quilters().best_ring()

@@ -4,6 +4,11 @@ part of state
 pub State is saved_state.Stored {
   // This runs after every change, and nothing is saved if a rule is broken.
   fn rules(before: State, after: State, edit tx: saved_state.Tx) {
+    members_are_fixed = after.members.all_old_rows(before.members, _ => false)
+    kept_members_fixed =
+      tx.keeps_rule("a member keeps her name and her password", members_are_fixed)
+    proved require kept_members_fixed
+
     rings_are_fixed = after.rings.all_changes(before.rings, (_, was, now) => may_become(was, now))
     kept_rings_fixed = tx.keeps_rule(
       "a ring starts unanswered, keeps its handovers, and closes for good",

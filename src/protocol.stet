@@ -131,3 +131,18 @@ expect parse(
 test "no line makes the parser panic" (line: List<u8>) {
   _ = parse(line) catch _ { return }
 }
+
+test "a piece, a need or an answer is read as it was typed" (
+  cut: Cut,
+  may_turn: Bool,
+  number: Int,
+) {
+  cloth = Fabric { color: "sky-blue", material: "linen" }
+  item = "Sky-Blue  linen {cut.text()}"
+  expect parse("HAVE {item}") == :change(:have(cloth, cut))
+  expect parse("NEED {item} {if may_turn { "turn" } else { "" }}")
+    == :change(:need(cloth, cut, may_turn))
+  expect parse("DROP {number}") == :change(:drop(number))
+  expect parse("AGREE {number}") == :change(:agree(number))
+  expect parse("REJECT {number}") == :change(:reject(number))
+}

@@ -422,18 +422,30 @@ test "when the last agreement and a rejection come at once, exactly one counts" 
   })
 }
 
-test "whatever fails, a swap happens whole or not at all, and a confirmed one is kept" {
+// With no `replay`, it tries faults of every kind.
+fn check_swap_is_whole(replay: Str = "") {
   with_server(() => {
     open_pair()
     expect send("ann", "AGREE 1") == "OK"
-    reply = simulate(() => send("bo", "AGREE 1"))
+    reply = simulate(replay: replay, () => send("bo", "AGREE 1"))
 
+    // A save that's still under way mustn't land between the two reads.
+    wait(10s)
     _ = log_in("reader", "ann")
     seen = (send("reader", "RINGS"), send("reader", "LIST").count("(in ring 1)"))
     was_saved = seen == ("- ring 1 (ann, bo): swapped\nOK", 0)
     was_dropped = seen == ("- ring 1 (ann, bo): waiting for bo\nOK", 2)
     expect was_saved or (was_dropped and reply != "OK")
   })
+}
+
+test "whatever fails, a swap happens whole or not at all, and a confirmed one is kept" {
+  check_swap_is_whole()
+}
+
+test "a swap is whole when its connection is reset during a slow save" {
+  steps = "random_fault(step, 1), random_fault(step, 2), random_fault(step, 5)"
+  check_swap_is_whole("{steps}, order(4140709472), dice(229871)")
 }
 
 // ## News

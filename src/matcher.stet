@@ -4,16 +4,21 @@ import tasks
 import server/rules
 import server/saved_state
 import ./ring { Ring }
-import ./search
+import ./search { Market }
 import ./state { database, State }
 
 // Listings that arrive this close together are matched together.
 const pause_before_round = 1s
 const max_rings_per_round = 400  // This keeps a round's change under 10,000 rows.
 
-pub fn run() {
+// Returns a market's rings, or none if it's cut short. A test passes one that acts meanwhile.
+type Finder = concurrent fn(Market) -> List<Ring>?
+
+pub fn run() { run_with(market => cores.compute(() => propose(market))) }
+
+fn run_with(find: Finder) {
   while tasks.sleep(pause_before_round) is :woke {
-    tasks.isolated(run_round_and_wait) catch e {
+    tasks.isolated(() => run_round_and_wait(find)) catch e {
       if not tasks.is_canceled() {
         Log.line("a round of matching failed, and will be tried again: {e}")
       }
@@ -21,13 +26,13 @@ pub fn run() {
   }
 }
 
-fn run_round_and_wait() {
+fn run_round_and_wait(find: Finder) {
   // It waits on a version from before the round, so a change during the round calls for another.
   claim before market_version() { run_round never called }
   claim before wait_for_change(seen) { market_version returned seen and run_round returned _ }
 
   version = market_version()
-  run_round()
+  run_round(find)
   wait_for_change(version)
 }
 
@@ -43,19 +48,19 @@ pub type OnStale = stop | skip
 
 // The other members of a stale proposal come before those of the later ones, so it searches again
 // for them. It does that only once, or a member who kept dropping things would hold everyone up.
-fn run_round() {
+fn run_round(find: Finder) {
   claim if succeeds { last search_and_open returned true }
 
-  if not search_and_open(:stop) { _ = search_and_open(:skip) }
+  if not search_and_open(find, :stop) { _ = search_and_open(find, :skip) }
 }
 
 // Returns false if it held any proposals back. If it's cut short it fails, and so is tried again.
-fn search_and_open(on_stale: OnStale) -> Bool {
+fn search_and_open(find: Finder, on_stale: OnStale) -> Bool {
   claim if succeeds and on_stale is :skip { result }
   claim saved_state.Database.change.calls.size <= 1
 
   market = database.state().market()
-  proposals = cores.compute(() => propose(market)) else fail NoAnswer {}
+  proposals = find(market) else fail NoAnswer {}
   if proposals.is_empty() { return true }
   database.change(rules.no_caller(), (state, _) => {
     claim state.has_same_items(old state)
@@ -64,7 +69,7 @@ fn search_and_open(on_stale: OnStale) -> Bool {
   })
 }
 
-pub fn propose(market: search.Market) -> List<Ring> {
+pub fn propose(market: Market) -> List<Ring> {
   search.find_rings(market, max_rings_per_round)
     .map(handovers => Ring.of(handovers) else panic("the search proposes only valid rings"))
 }

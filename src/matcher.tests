@@ -1,0 +1,80 @@
+// These tests run the matcher on a real store, and have members act during its searches.
+import system { FakeDisk }
+import ./commands
+import ./protocol
+import ./words { Name }
+
+shared port Searches = SearchCount { advance, count }
+
+type SearchCount { so_far: Int = 0 }
+
+fn SearchCount.advance(edit self) { @so_far += 1 }
+fn SearchCount.count(self) -> Int { @so_far }
+
+with Searches = SearchCount {}, Fs, Disk, FileInfo, FileControl = FakeDisk.new()
+with saved_state.Store = database.open_in("data")
+
+const search_time = 10s
+
+// Runs the matcher for as long as `limit` searches take. `act` is what members do during each one,
+// and gets its number, from 1.
+fn run_searches(limit: Int, act: concurrent fn(Int)) {
+  _ = tasks.within((search_time + pause_before_round) * limit + 1ms, () => run_with(market => {
+    if tasks.sleep(search_time) is not :woke { return none }
+    Searches.advance()
+    act(Searches.count())
+    propose(market)
+  }))
+}
+
+fn send(member: Str, line: Str) {
+  {
+    :change(change) = protocol.parse(line) else panic("that's a change")
+    _ = database.change(rules.no_caller(), (state, _) => {
+      commands.apply(edit state, Name(member), change)
+    })
+  } catch e {
+    panic("{line} was refused: {e}")
+  }
+}
+
+// Sends HAVE or NEED for each of `listings`, such as "ann blue, bo red", in order.
+fn list(verb: Str, listings: Str, copies: Int = 1) {
+  for listing in listings.split(',') {
+    [member, color] = listing.words().list() else panic("that's a name and a color")
+    for _ in 0..copies { send(member, "{verb} {color} cotton 9x9") }
+  }
+}
+
+// Returns her rings, each as its givers and their pieces' numbers, such as "ann 1, bo 2".
+fn rings_of(member: Name) -> List<Text> {
+  database.state().rings_of(member, 100).map(((_, ring)) => {
+    ring.handovers.map(handover => "{handover.giver()} {handover.piece_id}").join(", ")
+  })
+}
+
+// Ann has waited longest, and can swap with Dee or Bo. Cy would like Bo's red too. The pieces are
+// numbered 1 to 3, and Dee's from 4.
+fn list_rivals_for_red(reds: Int = 50) {
+  list("HAVE", "ann blue, bo red, cy green")
+  list("HAVE", "dee red", reds)
+  list("NEED", "ann red, dee blue, bo green, bo blue, cy red")
+}
+
+test "after one spoiled search, the dropper's other pieces still count" {
+  list_rivals_for_red()
+  drops = each(1, 3)
+  run_searches(2, search => if search == 1 {
+    for n in 1..=drops { send("dee", "DROP {3 + n}") }
+  })
+
+  expect rings_of("ann") == ["ann 1, dee {4 + drops}"]
+  expect rings_of("cy") == ["bo 2, cy 3"]
+}
+
+test "a listing that's added during a search doesn't go ahead of that search's rings" {
+  list("HAVE", "bo red, cy green")
+  list("NEED", "ann red, bo green, bo blue, cy red")
+  run_searches(2, search => if search == 1 { list("HAVE", "ann blue") })
+  expect rings_of("bo") == ["bo 1, cy 2"]
+}

@@ -78,3 +78,41 @@ test "a listing that's added during a search doesn't go ahead of that search's r
   run_searches(2, search => if search == 1 { list("HAVE", "ann blue") })
   expect rings_of("bo") == ["bo 1, cy 2"]
 }
+
+test "a member keeps her turn while each piece that's found for her is dropped" {
+  list_rivals_for_red()
+  run_searches(3, search => send("dee", "DROP {3 + search}"))
+  expect rings_of("ann") == ["ann 1, bo 2"]
+  expect rings_of("cy") == []
+}
+
+test "a member who drops and lists without end costs nobody her turn, and delays nobody for long" {
+  list_rivals_for_red()
+  list("HAVE", "eve pink, fay teal")
+  list("NEED", "eve teal, fay pink")
+  run_searches(3, search => {
+    send("dee", "DROP {3 + search}")
+    list("HAVE", "dee red")
+  })
+
+  expect rings_of("ann") == ["ann 1, bo 2"]
+  expect rings_of("eve") == ["eve 59, fay 60"]
+}
+
+test "a member keeps her turn when three others each drop the piece that was found for her" {
+  list("HAVE", "dee red, gil red, hal red, ann blue, bo red, cy green")
+  list("NEED", "ann red, dee blue, gil blue, hal blue, bo green, bo blue, cy red")
+  droppers = ["dee", "gil", "hal"]
+  run_searches(4, search => if search <= 3 { send(droppers[search - 1], "DROP {search}") })
+  expect rings_of("ann") == ["ann 4, bo 5"]
+  expect rings_of("cy") == []
+}
+
+test "a member who spoiled two searches is matched again without sending anything" {
+  list_rivals_for_red(reds: 49)  // Her pink is the fiftieth piece, which fills her list.
+  list("HAVE", "dee pink, fay teal")
+  list("NEED", "dee teal, fay pink")
+  run_searches(4, search => if search <= 2 { send("dee", "DROP {3 + search}") })
+  expect rings_of("ann") == ["ann 1, bo 2"]
+  expect rings_of("dee") == ["dee 58, fay 59"]
+}

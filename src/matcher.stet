@@ -3,7 +3,7 @@ import cores
 import tasks
 import server/rules
 import server/saved_state
-import ./ring { Ring }
+import ./ring { Ring, RingId }
 import ./search { Market }
 import ./state { database, State }
 
@@ -79,6 +79,16 @@ pub fn open_rings(edit state: State, proposals: [Ring], on_stale: OnStale) -> Bo
   claim state.has_only_opened_since(old state) and state.has_same_items(old state)
   claim state.market_version() > (old state).market_version() or identical(state, old state)
 
+  // **Nobody loses her turn.** A ring is opened only if every proposal ahead of it is.
+  claim every id: RingId {
+    if (old state).ring_at(id) is none and state.ring_at(id) is some(opened) {
+      any at in 0..proposals.size {
+        proposals[at] == opened
+          and every ahead in proposals[..at] { was_opened(ahead, old state, state) }
+      }
+    }
+  }
+
   // **Nobody is held up.** Unless it stops, it leaves no proposal that could still be opened.
   claim if on_stale is :skip { result }
   claim if result {
@@ -93,4 +103,8 @@ pub fn open_rings(edit state: State, proposals: [Ring], on_stale: OnStale) -> Bo
   }
 
   true
+}
+
+pub spec fn was_opened(proposed: Ring, before: State, after: State) -> Bool {
+  any id: RingId { before.ring_at(id) is none and after.ring_at(id) == proposed }
 }

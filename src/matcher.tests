@@ -1,5 +1,6 @@
 // These tests run the matcher on a real store, and have members act during its searches.
-import system { FakeDisk }
+import random
+import system { FakeDisk, FakeEnv }
 import ./commands
 import ./protocol
 import ./words { Name }
@@ -11,7 +12,8 @@ type SearchCount { so_far: Int = 0 }
 fn SearchCount.advance(edit self) { @so_far += 1 }
 fn SearchCount.count(self) -> Int { @so_far }
 
-with Searches = SearchCount {}, Fs, Disk, FileInfo, FileControl = FakeDisk.new()
+with Searches = SearchCount {}
+with Env = FakeEnv {}, Fs, Disk, FileInfo, FileControl = FakeDisk.new()
 with saved_state.Store = database.open_in("data")
 
 const search_time = 10s
@@ -115,4 +117,64 @@ test "a member who spoiled two searches is matched again without sending anythin
   run_searches(4, search => if search <= 2 { send("dee", "DROP {3 + search}") })
   expect rings_of("ann") == ["ann 1, bo 2"]
   expect rings_of("dee") == ["dee 58, fay 59"]
+}
+
+// ## Any drops, in any market
+
+const quilters: List<Name> = ["ann", "bo", "cy", "dee", "eve", "fay", "gil"]
+
+fn list_at_random(edit rng: random.Rng, member: Name) {
+  color = ["red", "tan", "blue", "gold"][rng.below(4)]
+  list(["HAVE", "NEED"][rng.below(2)], "{member} {color}")
+}
+
+// The droppers mostly drop something from each ring that's being found for them, and may list more.
+fn spoil_at_random(edit rng: random.Rng, droppers: [Name]) {
+  for handover in propose(database.state().market()).flat_map(ring => ring.handovers) {
+    (owner, id) = if rng.below(2) == 0 {
+      (handover.piece.owner, handover.piece_id)
+    } else {
+      (handover.need.owner, handover.need_id)
+    }
+
+    if not droppers.has(owner) { continue }
+    send(owner, "DROP {id}")
+    if rng.below(2) == 0 { list_at_random(edit rng, owner) }
+  }
+}
+
+fn oldest_need(ring: Ring) -> Int {
+  ring.handovers.map(handover => handover.need_id).min() else panic("a ring has handovers")
+}
+
+type DropperCount = Int where 1 <= it <= 3
+
+test "a need that can have a ring without the droppers soon gets one, ahead of every newer need" (
+  seed: u64,
+  dropper_count: DropperCount,
+) {
+  var rng = random.new(seed)
+  for _ in 0..50 { list_at_random(edit rng, quilters[rng.below(quilters.size)]) }
+
+  droppers = quilters[..dropper_count]
+  var others = database.state().market()
+  others.pieces.retain(((_, piece)) => not droppers.has(piece.owner))
+  others.needs.retain(((_, need)) => not droppers.has(need.owner))
+
+  run_searches(2 * dropper_count + 1, search => {
+    var dice = random.new(seed +% u64(search))
+    spoil_at_random(edit dice, droppers)
+  })
+
+  // `others` is what the rest of the guild still had free as each ring was opened.
+  var opened = quilters.flat_map(member => database.state().rings_of(member, 100))
+  opened.sort_by(((id, _)) => id)
+  opened.dedup()
+  for (_, ring) in opened {
+    expect propose(others).all(possible => oldest_need(ring) <= oldest_need(possible))
+    others.pieces.retain(((id, _)) => ring.handovers.all(handover => handover.piece_id != id))
+    others.needs.retain(((id, _)) => ring.handovers.all(handover => handover.need_id != id))
+  }
+
+  expect propose(others).is_empty()
 }

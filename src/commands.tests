@@ -43,7 +43,7 @@ test "whatever members do, every proposal opens, and none is one that they rejec
 
       proposals = matcher.propose(state.market())
       expect proposals.all(new => not rejected.has(as_told(new)))
-      expect matcher.open_rings(edit state, proposals, :stop)
+      expect matcher.open_rings(edit state, proposals) == proposals.size
       expect search.find_rings(state.market(), 100).is_empty()
     }
 

@@ -6,6 +6,7 @@ import server/saved_state
 import ./ring { Ring, RingId }
 import ./search { Market }
 import ./state { database, State }
+import ./words { Name }
 
 // Listings that arrive this close together are matched together.
 const pause_before_round = 1s
@@ -43,29 +44,45 @@ fn wait_for_change(version: Int) {
   _ = news.key.wait_until(forever, () => news.is_due())
 }
 
-// What to do at a proposal that's out of date, because a listing was dropped during the search.
-pub type OnStale = stop | skip
-
-// The other members of a stale proposal come before those of the later ones, so it searches again
-// for them. It does that only once, or a member who kept dropping things would hold everyone up.
+// A search is spoiled when one of its rings can no longer be opened. That ring's other members come
+// before those of the later ones, so the search is run again for them. Whoever spoils a second is
+// left out until the round ends, or she could hold everyone up for as long as she liked.
 fn run_round(find: Finder) {
-  claim if succeeds { last search_and_open returned true }
+  claim if succeeds { last search_and_open returned :finished }
 
-  if not search_and_open(find, :stop) { _ = search_and_open(find, :skip) }
+  var spoiled_before = Set<Name>(), left_out = Set<Name>()
+  loop {
+    match search_and_open(find, left_out) {
+      :finished => return
+      :spoiled(members) => {
+        left_out.add_all(members.intersection(spoiled_before))
+        spoiled_before.add_all(members)
+      }
+    }
+  }
 }
 
-// Returns false if it held any proposals back. If it's cut short it fails, and so is tried again.
-fn search_and_open(find: Finder, on_stale: OnStale) -> Bool {
-  claim if succeeds and on_stale is :skip { result }
+type Progress = finished | spoiled(by: Set<Name>)
+
+// If it's cut short it fails, and so is tried again.
+fn search_and_open(find: Finder, left_out: Set<Name>) -> Progress {
   claim saved_state.Database.change.calls.size <= 1
 
-  market = database.state().market()
+  var market = database.state().market()
+  market.leave_out(left_out)
   proposals = find(market) else fail NoAnswer {}
-  if proposals.is_empty() { return true }
+  if proposals.is_empty() { return :finished }
   database.change(rules.no_caller(), (state, _) => {
     claim state.has_same_items(old state)
+    claim if result is :finished {
+      every proposed in proposals { was_opened(proposed, old state, state) }
+    }
 
-    open_rings(edit state, proposals, on_stale)
+    held_back = proposals[open_rings(edit state, proposals)..]
+    if held_back.is_empty() { return Progress.finished }
+
+    // Counting every spoiled ring keeps members who drop at once from costing two searches each.
+    Progress.spoiled(Set.of(held_back.flat_map(proposed => state.spoilers_of(proposed))))
   })
 }
 
@@ -74,35 +91,31 @@ pub fn propose(market: Market) -> List<Ring> {
     .map(handovers => Ring.of(handovers) else panic("the search proposes only valid rings"))
 }
 
-// Returns false if it stopped at a stale proposal.
-pub fn open_rings(edit state: State, proposals: [Ring], on_stale: OnStale) -> Bool {
+// Opens the proposals in order, up to the first that's out of date. Returns how many it opened.
+pub fn open_rings(edit state: State, proposals: [Ring]) -> Size {
   claim state.has_only_opened_since(old state) and state.has_same_items(old state)
   claim state.market_version() > (old state).market_version() or identical(state, old state)
+  claim result <= proposals.size
 
   // **Nobody loses her turn.** A ring is opened only if every proposal ahead of it is.
+  claim every proposed in proposals[..result] { was_opened(proposed, old state, state) }
   claim every id: RingId {
     if (old state).ring_at(id) is none and state.ring_at(id) is some(opened) {
-      any at in 0..proposals.size {
-        proposals[at] == opened
-          and every ahead in proposals[..at] { was_opened(ahead, old state, state) }
-      }
+      proposals[..result].has(opened)
     }
   }
 
-  // **Nobody is held up.** Unless it stops, it leaves no proposal that could still be opened.
-  claim if on_stale is :skip { result }
-  claim if result {
-    every proposed in proposals { not state.can_open(proposed) }
-  }
+  // **Nobody is held up.** It stops only at a proposal that can't be opened.
+  claim if result < proposals.size { not state.can_open(proposals[result]) }
 
   for at, proposed in proposals {
     invariant state.has_only_opened_since(old state) and state.has_same_items(old state)
-    invariant every earlier in proposals[..at] { not state.can_open(earlier) }
+    invariant every earlier in proposals[..at] { was_opened(earlier, old state, state) }
 
-    if state.open_ring(proposed) is none and on_stale is :stop { return false }
+    if state.open_ring(proposed) is none { return at }
   }
 
-  true
+  proposals.size
 }
 
 pub spec fn was_opened(proposed: Ring, before: State, after: State) -> Bool {

@@ -3,7 +3,6 @@ import random
 import system { FakeDisk, FakeEnv }
 import ./commands
 import ./protocol
-import ./words { Name }
 
 shared port Searches = SearchCount { advance, count }
 
@@ -119,6 +118,46 @@ test "a member who spoiled two searches is matched again without sending anythin
   expect rings_of("dee") == ["dee 58, fay 59"]
 }
 
+test "a need that was left out keeps its place" {
+  list_rivals_for_red(reds: 49)
+  list("HAVE", "dee pink, gil pink")
+  list("NEED", "dee teal, gil teal, fay pink")
+  run_searches(4, search => {
+    if search <= 2 { send("dee", "DROP {3 + search}") }
+    if search == 3 { list("HAVE", "fay teal") }
+  })
+
+  expect rings_of("fay") == ["dee 58, fay 63"]
+}
+
+test "members who all keep dropping at once delay the others no more than one does" {
+  list("HAVE", "dee red, gil tan, hal gold", 10)
+  list("HAVE", "ann blue, bo blue, cy blue, eve pink, fay teal")
+  list("NEED", "dee blue, gil blue, hal blue, ann red, bo tan, cy gold, eve teal, fay pink")
+  run_searches(3, search => {
+    for i, member in ["dee", "gil", "hal"] { send(member, "DROP {10 * i + search}") }
+  })
+
+  expect rings_of("eve") == ["eve 34, fay 35"]
+}
+
+// Dee has five open rings with Bo, each with a different size. Then she lists the same again.
+test "a member who keeps rejecting the twins of her proposals delays nobody for long" {
+  list("HAVE", "bo blue", 10)
+  list("NEED", "bo red, dee blue", 10)
+  for length in 10..15 { send("dee", "HAVE red cotton 9x{length}") }
+  run_searches(4, search => if search == 1 {
+    for length in 10..15 { send("dee", "HAVE red cotton 9x{length}") }
+    list("HAVE", "eve pink, fay teal")
+    list("NEED", "eve teal, fay pink")
+  } else {
+    send("dee", "REJECT {search - 1}")
+  })
+
+  expect rings_of("eve") == ["eve 41, fay 42"]
+  expect rings_of("dee").size == 5
+}
+
 // ## Any drops, in any market
 
 const quilters: List<Name> = ["ann", "bo", "cy", "dee", "eve", "fay", "gil"]
@@ -149,10 +188,7 @@ fn oldest_need(ring: Ring) -> Int {
 
 type DropperCount = Int where 1 <= it <= 3
 
-test "a need that can have a ring without the droppers soon gets one, ahead of every newer need" (
-  seed: u64,
-  dropper_count: DropperCount,
-) {
+fn check_turns_are_kept(seed: u64, dropper_count: DropperCount) {
   var rng = random.new(seed)
   for _ in 0..50 { list_at_random(edit rng, quilters[rng.below(quilters.size)]) }
 
@@ -177,4 +213,15 @@ test "a need that can have a ring without the droppers soon gets one, ahead of e
   }
 
   expect propose(others).is_empty()
+}
+
+test "a need that can have a ring without the droppers soon gets one, ahead of every newer need" (
+  seed: u64,
+  dropper_count: DropperCount,
+) {
+  check_turns_are_kept(seed, dropper_count)
+}
+
+test "turns are kept in a market where one dropper's rings come ahead of others" {
+  check_turns_are_kept(5, 1)
 }

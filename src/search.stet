@@ -15,6 +15,11 @@ pub data Market {
   rejected: List<List<Handover>> = [],
 }
 
+pub fn Market.leave_out(edit self, members: Set<Name>) {
+  @pieces.retain(((_, piece)) => not members.has(piece.owner))
+  @needs.retain(((_, need)) => not members.has(need.owner))
+}
+
 // Returns up to `limit` rings that share no piece or need, in the order that they deserve.
 pub fn find_rings(market: Market, limit: Size) -> List<List<Handover>> {
   var search = Search(market), found = List<List<Handover>>()

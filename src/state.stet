@@ -5,7 +5,7 @@ import server/saved_state
 import server/store
 import ./fabric { ListingId, Need, Piece }
 import ./refusal { Refusal }
-import ./ring { Ring, RingId }
+import ./ring { Handover, Ring, RingId }
 import ./rooms { Rooms }
 import ./search { Market }
 import ./walks
@@ -256,12 +256,14 @@ spec fn State.has_rejected(self, proposed: Ring) -> Bool {
 
 // Whether its pieces and needs are listed and free, and it was never rejected.
 pub spec fn State.can_open(self, proposed: Ring) -> Bool {
-  spec is_free = every handover in proposed.handovers {
+  @are_free(proposed.handovers) and not @has_rejected(proposed)
+}
+
+spec fn State.are_free(self, handovers: [Handover]) -> Bool {
+  every handover in handovers {
     @listings.row(handover.piece_id) == Listing { item: :piece(handover.piece) }
       and @listings.row(handover.need_id) == Listing { item: :need(handover.need) }
   }
-
-  is_free and not @has_rejected(proposed)
 }
 
 // Whether the only change to the rings and their rooms since `before` is that some were opened, and
@@ -289,9 +291,24 @@ pub spec fn State.has_only_opened_since(self, before: State) -> Bool {
   rings_are_new and posts_announce_them
 }
 
-// Every other change waits for this, so it mustn't read all that the ring's members have rejected.
 fn State.was_rejected(self, proposed: Ring) -> Bool {
   claim result == @has_rejected(proposed)
+
+  not @rejecters_of(proposed).is_empty()
+}
+
+spec fn State.is_rejecter(self, member: Name, proposed: Ring) -> Bool {
+  any id: RingId {
+    @rings.row(id) is some(earlier)
+      and earlier.status == :rejected(member)
+      and proposed.repeats(earlier)
+  }
+}
+
+// Every other change waits for this, so it mustn't read all that the ring's members have rejected.
+fn State.rejecters_of(self, proposed: Ring) -> List<Name> {
+  claim result.is_empty() != @has_rejected(proposed)
+  claim every member in result { @is_rejecter(member, proposed) }
 
   prove every id: RingId {
     if @rings.row(id) is some(earlier) and proposed.repeats(earlier) {
@@ -305,7 +322,40 @@ fn State.was_rejected(self, proposed: Ring) -> Bool {
 
   @rings
     .all_with_key(it => it.fingerprint, proposed.fingerprint())
-    .any(row => proposed.repeats(row.value()))
+    .to_list()
+    .filter_map(((_, earlier)) => {
+      if earlier.status is :rejected(member) and proposed.repeats(earlier) { member } else { none }
+    })
+}
+
+// Returns whoever has put a proposal out of date, by dropping one of its listings or by rejecting a
+// ring just like it.
+pub fn State.spoilers_of(self, proposed: Ring) -> List<Name> {
+  claim result.is_empty() == @can_open(proposed)
+  claim every member in result { @has_spoiled(member, proposed) }
+
+  var members = @rejecters_of(proposed)
+  for at, handover in proposed.handovers {
+    invariant members.is_empty()
+      == (@are_free(proposed.handovers[..at]) and not @has_rejected(proposed))
+
+    Handover { piece_id, piece, need_id, need } = handover
+    if @listings.get(piece_id) != Listing { item: :piece(piece) } { members.push(piece.owner) }
+    if @listings.get(need_id) != Listing { item: :need(need) } { members.push(need.owner) }
+  }
+
+  members
+}
+
+pub spec fn State.has_spoiled(self, member: Name, proposed: Ring) -> Bool {
+  spec has_withdrawn = any handover in proposed.handovers {
+    (handover.piece.owner == member
+        and @listings.row(handover.piece_id) != Listing { item: :piece(handover.piece) })
+      or (handover.need.owner == member
+        and @listings.row(handover.need_id) != Listing { item: :need(handover.need) })
+  }
+
+  has_withdrawn or @is_rejecter(member, proposed)
 }
 
 // Opens a ring and holds its listings. Returns none if one of them has been taken or dropped, or if

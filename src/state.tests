@@ -39,15 +39,16 @@ test "a piece that's in an open ring can't be put in another, or dropped" {
   expect state.drop_listing("ann", each(1, 2)) fails :held
 }
 
-test "a proposal that's out of date holds back the ones after it, unless it's skipped" {
+test "a proposal that's out of date holds back the ones after it" {
   var state = three_quilters()
   with_bo = state.best_ring()
   state.drop_listing("bo", 3)
   proposals = [with_bo, state.best_ring()]
-  expect not matcher.open_rings(edit state, proposals, :stop)
+  expect matcher.open_rings(edit state, proposals) == 0
   expect state.rings.size() == 0
+  expect proposals.map(proposed => state.spoilers_of(proposed)) == [["bo"], []]
 
-  expect matcher.open_rings(edit state, proposals, :skip)
+  expect matcher.open_rings(edit state, proposals[1..]) == 1
   expect state.rings_of("ann", 9).map(((_, each)) => each.members()) == [["ann", "cy"]]
 }
 

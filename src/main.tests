@@ -221,7 +221,7 @@ test "a ring that couldn't be saved is opened once the disk has room" {
   })
 }
 
-test "more rings than one round can open are all opened, with no further change to prompt them" {
+test "more rings than one search can open are all opened, with no further change to prompt them" {
   with_server(() => {
     pairs = List.filled_by(9, i => i)
     for i in pairs {

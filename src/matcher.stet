@@ -10,7 +10,7 @@ import ./words { Name }
 
 // Listings that arrive this close together are matched together.
 const pause_before_round = 1s
-const max_rings_per_round = 400  // This keeps a round's change under 10,000 rows.
+const max_rings_per_search = 400  // This keeps the change that opens them under 10,000 rows.
 
 // Returns a market's rings, or none if it's cut short. A test passes one that acts meanwhile.
 type Finder = concurrent fn(Market) -> List<Ring>?
@@ -44,6 +44,8 @@ fn wait_for_change(version: Int) {
   _ = news.key.wait_until(forever, () => news.is_due())
 }
 
+// Searches until no ring is waiting.
+//
 // A search is spoiled when one of its rings can no longer be opened. That ring's other members come
 // before those of the later ones, so the search is run again for them. Whoever spoils a second is
 // left out until the round ends, or she could hold everyone up for as long as she liked.
@@ -54,6 +56,7 @@ fn run_round(find: Finder) {
   loop {
     match search_and_open(find, left_out) {
       :finished => return
+      :more_to_find => {}
       :spoiled(members) => {
         left_out.add_all(members.intersection(spoiled_before))
         spoiled_before.add_all(members)
@@ -62,7 +65,7 @@ fn run_round(find: Finder) {
   }
 }
 
-type Progress = finished | spoiled(by: Set<Name>)
+type Progress = finished | more_to_find | spoiled(by: Set<Name>)
 
 // If it's cut short it fails, and so is tried again.
 fn search_and_open(find: Finder, left_out: Set<Name>) -> Progress {
@@ -79,7 +82,9 @@ fn search_and_open(find: Finder, left_out: Set<Name>) -> Progress {
     }
 
     held_back = proposals[open_rings(edit state, proposals)..]
-    if held_back.is_empty() { return Progress.finished }
+    if held_back.is_empty() {
+      return if proposals.size < max_rings_per_search { Progress.finished } else { :more_to_find }
+    }
 
     // Counting every spoiled ring keeps members who drop at once from costing two searches each.
     Progress.spoiled(Set.of(held_back.flat_map(proposed => state.spoilers_of(proposed))))
@@ -87,7 +92,7 @@ fn search_and_open(find: Finder, left_out: Set<Name>) -> Progress {
 }
 
 pub fn propose(market: Market) -> List<Ring> {
-  search.find_rings(market, max_rings_per_round)
+  search.find_rings(market, max_rings_per_search)
     .map(handovers => Ring.of(handovers) else panic("the search proposes only valid rings"))
 }
 

@@ -141,6 +141,19 @@ test "members who all keep dropping at once delay the others no more than one do
   expect rings_of("eve") == ["eve 34, fay 35"]
 }
 
+test "a dropper stays left out while there are more rings than one search can open" {
+  list("HAVE", "dee red", 10)
+  list("HAVE", "ann blue")
+  list("NEED", "ann red, dee blue")
+  for pair in 0..9 {
+    list("HAVE", "a{pair} a{pair}, b{pair} b{pair}", 50)
+    list("NEED", "a{pair} b{pair}, b{pair} a{pair}", 50)
+  }
+
+  run_searches(4, search => send("dee", "DROP {search}"))
+  expect rings_of("a8").size == 50
+}
+
 // Dee has five open rings with Bo, each with a different size. Then she lists the same again.
 test "a member who keeps rejecting the twins of her proposals delays nobody for long" {
   list("HAVE", "bo blue", 10)

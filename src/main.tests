@@ -3,6 +3,7 @@ import sim
 import tasks
 import server/scenarios {
   checkpoint, close, power_loss, send_sigterm, set_disk_fault, start, wait, write_bytes,
+  write_bytes_until,
 }
 import ./refusal { Refusal }
 
@@ -167,6 +168,57 @@ test "a listing that can't be saved is refused" {
     expect send("ann", "HAVE red cotton 5x5") == Refusal.busy.line()
     set_disk_fault(:ok)
     expect send("ann", "LIST") == "OK"
+  })
+}
+
+// ## A member's day
+
+// Sends the lines together, and returns the last line of each one's reply.
+fn send_all(connection: Str, lines: [Text]) -> List<Text> {
+  text = lines.join("\n") + "\n"
+  reply_ends(write_bytes_until(connection, text, 1m, got => reply_ends(got).size == lines.size))
+}
+
+fn reply_ends(reply: scenarios.Reply) -> List<Text> {
+  reply.bytes()
+    .utf8_lossy()
+    .lines()
+    .filter(line => line.starts_with("OK") or line.starts_with("ERR"))
+    .map(line => Text(line))
+}
+
+test "a member may make 2,000 changes a day over all of her connections, and nobody else is slowed" {
+  with_server(() => {
+    for name in ["ann", "bo"] { join(name) }
+    _ = log_in("phone", "ann")
+    for minute in 0..10 {
+      lines = List.filled_by(200, i => {
+        if i % 2 == 0 { "HAVE red cotton 9x9" } else { "DROP {100 * minute + i / 2 + 1}" }
+      })
+
+      replies = send_all(["ann", "phone"][minute % 2], lines)
+      expect replies.count(reply => reply.starts_with("OK")) == 200
+      wait(1m)
+    }
+
+    wait(2m)
+    expect log_in("again", "Ann") == "OK welcome, ann"
+    expect send("again", "HAVE red cotton 9x9") == Refusal.slow.line()
+    expect send("again", "LIST") == "OK"
+    expect send("bo", "HAVE red cotton 9x9") == "OK piece 1001"
+    wait(25h)
+    expect send("again", "HAVE red cotton 9x9") == "OK piece 1002"
+  })
+}
+
+test "tries that were too fast don't use up her day" {
+  with_server(() => {
+    join("ann")
+    replies = send_all("ann", List.filled(2_500, Text("DROP 1")))
+    expect replies
+      == List.filled(300, Refusal.missing.line()) + List.filled(2_200, Refusal.slow.line())
+    wait(2m)
+    expect send("ann", "HAVE red cotton 9x9") == "OK piece 1"
   })
 }
 

@@ -7,6 +7,7 @@ import server/rate
 import server/rules
 import server/saved_state
 import ./commands
+import ./daily_limit
 import ./door
 import ./news
 import ./protocol
@@ -59,9 +60,13 @@ pub fn handle_connection(edit connection: listener.Connection) {
 
 fn save(member: Name, change: protocol.Change) -> Text {
   claim before commands.apply(_, who, what) { who == member and what == change }
+  claim before commands.apply(_, who, _) { daily_limit.Counts.begin(who) returned true }
   claim saved_state.Database.change.calls.size <= 1
 
+  // Her day comes second, so that a try that's too fast uses none of it.
   if not rate.spend(change_rate, member, 1) { fail Refusal.slow }
+  _attempt = daily_limit.begin(member) else fail Refusal.slow
+
   outcome = refusal.on_failure(() => {
     database.change(rules.no_caller(), (state, _) => {
       claim if succeeds { commands.lists_only_as(member, change, old state, state) }

@@ -456,6 +456,23 @@ test "a member keeps her turn when the piece that was found for her is dropped m
   })
 }
 
+test "one drop that's slow to save spoils only one search, so her next piece is offered" {
+  with_server(() => {
+    for name in ["ann", "bo", "cy"] { join(name) }
+    _ = send("bo", "HAVE blue cotton 10x20\n".repeat(2) + "NEED red cotton 10x20")
+    _ = send("cy", "HAVE blue cotton 10x20\nNEED red cotton 10x20")
+    _ = send("ann", "HAVE red cotton 10x20")
+    wait(3s)
+
+    _ = send("ann", "NEED blue cotton 10x20")
+    set_disk_fault(:slow(1.5s))
+    expect send("bo", "DROP 1") == "OK"
+    set_disk_fault(:ok)
+    wait(5s)
+    expect send("ann", "SHOW 1").contains("bo hands ann blue cotton 10x20 (piece 2 for need 7)")
+  })
+}
+
 // What a member does next to her lists, where she begins with 40 pieces and 40 needs.
 type Churn = drop_piece | drop_need | list_piece | list_need | reject
 

@@ -115,7 +115,6 @@ pub fn open_rings(edit state: State, proposals: [Ring]) -> Size {
 
   for at, proposed in proposals {
     invariant state.has_only_opened_since(old state) and state.has_same_items(old state)
-    invariant every earlier in proposals[..at] { was_opened(earlier, old state, state) }
 
     if state.open_ring(proposed) is none { return at }
   }

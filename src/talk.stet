@@ -60,7 +60,7 @@ pub fn handle_connection(edit connection: listener.Connection) {
 
 fn save(member: Name, change: protocol.Change) -> Text {
   claim before commands.apply(_, who, what) { who == member and what == change }
-  claim before commands.apply(_, who, _) { daily_limit.Counts.begin(who) returned true }
+  claim before commands.apply(_, who, _) { daily_limit.Counts.begin(who) returned some(_) }
   claim saved_state.Database.change.calls.size <= 1
 
   // Her day comes second, so that a try that's too fast uses none of it.

@@ -4,7 +4,7 @@
 None.
 
 ## Rules that must always hold
-1. Every piece that I'm offered is my color and material, and at least my size. It's turned sideways only if I allowed that.
+1. What I'm offered, whole or cut, is my color and material, and at least my size. It's turned sideways only if I allowed that.
 2. In a ring, I give exactly one piece of my own and get exactly one.
 3. A piece is in at most one open ring, and it's never swapped twice.
 4. A swap completes only when everyone in the ring has agreed, and nobody can agree for me.
@@ -14,12 +14,14 @@ None.
 8. If I can have a ring without the members who dropped things, their drops never let a newer need take it from me.
 9. No member can keep the others from being matched.
 10. While the server runs, no member has more than 2,000 changes saved in any 24 hours.
+11. Cutting never makes or loses cloth: what I hand over and what I keep fit together into exactly the piece that I listed, with the grain as it was.
+12. My piece is cut only if I marked it `cut` and everyone agreed, and no leftover is listed twice.
 
 ## Other rules
-- A ring is "unchanged" when the same people would hand the same people pieces of the same color, material and size, even if those were listed again. A rejection lasts forever.
+- A ring is "unchanged" when the same people would hand the same people the same color, material and size, whether it's whole or cut from any piece. A 10x24 isn't a 24x10, since the grain differs. A rejection lasts forever.
 - A ring has two to four people, and doesn't expire.
 - Anyone who can reach the server may join, and a member's connections aren't limited.
-- Gaps in the numbering may show that other rings exist. Someone who is offered a piece may also guess that it was just freed.
+- Gaps in the numbering may show that other rings exist, or that a giver had no room for a leftover. Someone who is offered a piece may also guess that it was just freed.
 - The printout is a convenience. News and `SHOW` are the record.
 - Waiting is counted for each need, from when it was listed. A rejection doesn't cost it its place.
 - Rings are chosen from the lists as they stood when the search began. A listing that's added or freed during a search waits for the next one, however old it is.
@@ -27,7 +29,11 @@ None.
 - After one spoiled search, her other listings still count. After a second, she's left out until no ring is waiting to be opened, so a newer need may get what she wanted. Her needs keep their places, and she's then matched again without sending anything.
 - A color or a material is one word of up to 32 bytes, such as `sky-blue`. It may be in any script. Words match only if they're spelled alike, apart from capitals, so `navy` isn't `blue`, and `WEISS` isn't `weiß`.
 - A size has up to three decimal places, and is at most 100,000 inches each way.
-- A piece is handed over whole. If several of a member's pieces would do, her oldest is offered.
+- If several of a member's pieces would do, the smallest in area as listed is offered, or the oldest on a tie. One that would repeat a rejected ring won't do. Each giver's need and piece are settled before the next giver's.
+- A piece goes whole unless it's marked `cut`. Then the need is laid in a corner, upright if it fits so, and the end and then the side are cut off, each only if it's 2 inches or more.
+- The 2 inches apply only across the cut, so a 1-inch strip can leave a side of 43x1.
+- Leftovers are listed with the swap, marked `cut`, and numbered as the ring shows them. They use none of her minute or her day.
+- With room for only one of two leftovers, the larger in area is listed, or the end on a tie. The other gets no number and no news of its own, and the ring still shows that she keeps it.
 - A piece or a need that's in an open ring can't be dropped. A swap takes both off the lists.
 - If two identical rings are open, rejecting one leaves the other open.
 - A room stays open for talk after its swap, but not after a rejection.

@@ -18,6 +18,9 @@ pub type ListingId = Int
 
 pub fn Cut.covers(self, other: Cut) -> Bool { @width >= other.width and @length >= other.length }
 
+// In millionths of a square inch.
+pub fn Cut.area(self) -> Int { @width.units * @length.units }
+
 fn Cut.turned(self) -> Cut { Cut { width: @length, length: @width } }
 
 pub fn Need.accepts_cut(self, cut: Cut) -> Bool {

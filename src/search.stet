@@ -2,7 +2,8 @@
 //
 // The need that has waited longest goes first, and gets the shortest ring that there is for it. If
 // there are several, its owner gives to the longest-waiting need that lets the ring close, and so
-// does each member after her. Where several of a member's pieces would do, she gives her oldest.
+// does each member after her. Where several of a member's pieces would do, she gives the smallest
+// in area, or the oldest on a tie.
 import bitset { BitSet }
 import ./fabric { Cut, Fabric, ListingId, Need, Piece }
 import ./ring { Handover, Terms }
@@ -44,7 +45,8 @@ data Offer { id: ListingId, piece: Piece }
 // `givers` is the other members who have a piece for this need.
 data Want { id: ListingId, need: Need, givers: BitSet }
 
-// What one member has left. `givers` is everyone who has a piece for any of her needs.
+// What one member has left, with her offers in the order that she'd give them. `givers` is everyone
+// who has a piece for any of her needs.
 data Stall { offers: List<Offer> = [], wants: List<Want> = [], givers: BitSet = BitSet() }
 
 type Search { seats: Map<Name, Seat> = Map(), stalls: List<Stall> = [], rejected: Set<List<Terms>> }
@@ -56,6 +58,10 @@ fn Search.new(market: Market) -> Search {
     seat = search.seat_for(piece.owner)
     search.stalls[seat].offers.push(Offer { id, piece })
     shelves.get_or_insert(piece.fabric, []).push((seat, piece.cut))
+  }
+
+  for edit stall in search.stalls {
+    stall.offers.sort_by(offer => (offer.piece.cut.area(), offer.id))
   }
 
   for (id, need) in market.needs {
@@ -147,7 +153,7 @@ fn Search.finish(self, chosen: [Handover], giver: Seat, size: Int, goal: Want) -
     }
   }
 
-  choices.sort_by(handover => (handover.need_id, handover.piece_id))
+  choices.sort_by(handover => handover.need_id)
   for choice in choices {
     found = @finish(chosen + [choice], @seat_of(choice.receiver()), size, goal)
     if found is not none { return found }

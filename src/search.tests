@@ -64,6 +64,16 @@ test "a need gets its shortest ring" {
   expect circles(market) == ["ann di"]
 }
 
+test "of her pieces that would do, she gives the smallest in area, and the oldest on a tie" {
+  var market = Market {}
+  for size in ["44x72", "10x40", "22x18", "18x22", "9x9"] { market.have("ann", "red", size) }
+  market.want("ann", "blue")
+  market.have("bo", "blue", "11x11")
+  market.have("bo", "blue")
+  market.want("bo", "red")
+  expect find_rings(market, 100)[0].map(handover => handover.piece_id) == [3, 8]
+}
+
 test "after a rejection the next best ring is found, however many copies there are of the first" {
   var market = Market {}
   for _ in 0..50 {
@@ -114,7 +124,11 @@ fn plain_is_same(a: [Handover], b: [Handover]) -> Bool {
 
 fn plain_rank(handovers: [Handover]) -> List<Int> {
   var rank: List<Int> = [handovers[handovers.size - 1].need_id, handovers.size]
-  for handover in handovers { rank.extend([handover.need_id, handover.piece_id]) }
+  for handover in handovers {
+    Cut { width, length } = handover.piece.cut
+    rank.extend([handover.need_id, width.units * length.units, handover.piece_id])
+  }
+
   rank
 }
 

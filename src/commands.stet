@@ -55,8 +55,8 @@ pub fn apply(edit state: State, member: Name, change: Change) -> Outcome {
   }
 
   match change {
-    :have(fabric, cut) => {
-      id = state.add_listing(:piece(Piece { owner: member, fabric, cut }))
+    :have(fabric, cut, may_cut) => {
+      id = state.add_listing(:piece(Piece { owner: member, fabric, cut, may_cut }))
       return Outcome { reply: "OK piece {id}" }
     }
     :need(fabric, smallest, may_turn) => {
@@ -84,8 +84,8 @@ pub spec fn names_ring_of(change: Change, state: State, member: Name) -> Bool {
 pub spec fn lists_only_as(member: Name, change: Change, before: State, after: State) -> Bool {
   every id: ListingId {
     after.listing_at(id) == before.listing_at(id) or match (before.listing_at(id), change) {
-      (none, :have(fabric, cut)) =>
-        after.listing_at(id)?.item == Item.piece(Piece { owner: member, fabric, cut })
+      (none, :have(fabric, cut, may_cut)) =>
+        after.listing_at(id)?.item == Item.piece(Piece { owner: member, fabric, cut, may_cut })
       (none, :need(fabric, smallest, may_turn)) =>
         after.listing_at(id)?.item == Item.need(Need { owner: member, fabric, smallest, may_turn })
       (some(listing), :drop(dropped)) =>

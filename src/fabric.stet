@@ -10,7 +10,7 @@ pub data Fabric { color: Word, material: Word }
 // The length runs along the grain, or the way that the print stands.
 pub data Cut { width: Length, length: Length }
 
-pub data Piece { owner: Name, fabric: Fabric, cut: Cut }
+pub data Piece { owner: Name, fabric: Fabric, cut: Cut, may_cut: Bool = false }
 pub data Need { owner: Name, fabric: Fabric, smallest: Cut, may_turn: Bool }
 
 // Pieces and needs are numbered together as they're listed, so a lower number has waited longer.
@@ -58,8 +58,12 @@ fn length_text(length: Inches) -> Text { length.text().without_trailing_zeros() 
 
 pub fn Cut.text(self) -> Text { "{length_text(@width)}x{length_text(@length)}" }
 
-pub fn Piece.text(self) -> Text { "{@fabric.color} {@fabric.material} {@cut.text()}" }
+pub fn Fabric.text(self) -> Text { "{@color} {@material}" }
+
+pub fn Piece.text(self) -> Text {
+  "{@fabric.text()} {@cut.text()}{if @may_cut { " cut" } else { "" }}"
+}
 
 pub fn Need.text(self) -> Text {
-  "{@fabric.color} {@fabric.material} {@smallest.text()}{if @may_turn { " turn" } else { "" }}"
+  "{@fabric.text()} {@smallest.text()}{if @may_turn { " turn" } else { "" }}"
 }

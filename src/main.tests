@@ -830,3 +830,22 @@ test "an outsider can't tell what a ring hands over, how it was answered or what
   expect seen == seen_by_outsiders("pink wool 3x3", [])
   expect seen[0].ends_with("* ring 1: ann says: Is it prewashed?")
 }
+
+// ## Cutting
+
+test "only a piece can be marked cut, and only once" {
+  with_server(() => {
+    join("ann")
+    for line in [
+      "NEED red cotton 9x9 cut",
+      "HAVE red cotton 9x9 turn",
+      "HAVE red cotton 9x9 cut cut",
+    ] {
+      expect send("ann", line) == Refusal.usage.line()
+    }
+
+    expect send("ann", "HAVE red cotton 9x9 Cut") == "OK piece 1"
+    expect send("ann", "LIST") == "- piece 1: red cotton 9x9 cut\nOK"
+    expect send("ann", "HELP").contains("HAVE color material WxL [cut]")
+  })
+}

@@ -16,7 +16,7 @@ pub type Request =
   | query(Query)
 
 pub type Change =
-  | have(Fabric, Cut)
+  | have(Fabric, Cut, may_cut: Bool)
   | need(Fabric, Cut, may_turn: Bool)
   | drop(ListingId)
   | agree(RingId)
@@ -28,7 +28,8 @@ pub type Query = list | rings | show(RingId)
 pub const help = """
   - JOIN name password               become a member
   - LOGIN name password              come back
-  - HAVE color material WxL          offer a piece, as in HAVE red cotton 18x22
+  - HAVE color material WxL [cut]    offer a piece, as in HAVE red cotton 18x22; with "cut",
+  -                                  you hand over what she needs and keep the rest
   - NEED color material WxL [turn]   ask for at least that size; with "turn", sideways will do
   - LIST                             see your pieces and needs
   - DROP number                      take one off your list
@@ -54,10 +55,13 @@ pub fn parse(line: [u8]) -> Request {
       :login(name, password)
     }
     "HAVE" => {
-      [color, material, size] = rest.words().list() else fail Refusal.usage
-      :change(:have(parse_fabric(color, material), parse_size(size)))
+      (cloth, size, may_cut) = parse_listing(rest, "cut")
+      :change(:have(cloth, size, may_cut))
     }
-    "NEED" => :change(parse_need(rest))
+    "NEED" => {
+      (cloth, size, may_turn) = parse_listing(rest, "turn")
+      :change(:need(cloth, size, may_turn))
+    }
     "LIST" => if rest.is_empty() { :query(:list) } else { fail Refusal.usage }
     "DROP" => :change(:drop(parse_number(rest)))
     "RINGS" => if rest.is_empty() { :query(:rings) } else { fail Refusal.usage }
@@ -87,15 +91,16 @@ fn parse_credentials(text: Str) -> (Name, Text) {
   (words.parse_name(name) else fail Refusal.name, password)
 }
 
-fn parse_need(text: Str) -> Change {
-  (color, material, size, may_turn) = match text.words().list() {
+// Reads a color, a material and a size, and whether the word `option` follows them.
+fn parse_listing(text: Str, option: Str) -> (Fabric, Cut, Bool) {
+  (color, material, size, has_option) = match text.words().list() {
     [color, material, size] => (color, material, size, false)
-    [color, material, size, last] if last.equals_no_case_ascii("turn") =>
+    [color, material, size, last] if last.equals_no_case_ascii(option) =>
       (color, material, size, true)
     else => fail Refusal.usage
   }
 
-  :need(parse_fabric(color, material), parse_size(size), may_turn)
+  (parse_fabric(color, material), parse_size(size), has_option)
 }
 
 fn parse_fabric(color: Str, material: Str) -> Fabric {
@@ -120,6 +125,7 @@ expect parse(
   each("NEED red cotton 5x9 no", "HAVE red cotton 5x9 turn", "DROP", "LIST bo")
 ) fails :usage
 
+expect parse("HAVE red cotton 5x9 CUT") is :change(:have(_, _, true))
 expect parse("HAVE red! cotton 5x9") fails :word
 expect parse("HAVE red cotton big") fails :size
 expect parse("SAY 3 Tuesday,  café?") == :change(:say(3, "Tuesday,  café?"))
@@ -139,7 +145,8 @@ test "a piece, a need or an answer is read as it was typed" (
 ) {
   cloth = Fabric { color: "sky-blue", material: "linen" }
   item = "Sky-Blue  linen {cut.text()}"
-  expect parse("HAVE {item}") == :change(:have(cloth, cut))
+  expect parse("HAVE {item}") == :change(:have(cloth, cut, false))
+  expect parse("HAVE {item} cut") == :change(:have(cloth, cut, true))
   expect parse("NEED {item} {if may_turn { "turn" } else { "" }}")
     == :change(:need(cloth, cut, may_turn))
   expect parse("DROP {number}") == :change(:drop(number))

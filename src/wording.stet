@@ -30,7 +30,8 @@ pub fn handover_lines(id: RingId, ring: Ring) -> List<Text> {
 fn handover_text(handover: Handover) -> Text {
   Handover { piece_id, piece, need_id, need } = handover
   turned = if piece.cut.covers(need.smallest) { "" } else { ", turned sideways" }
-  "{piece.owner} hands {need.owner} {piece.text()} (piece {piece_id} for need {need_id}{turned})"
+  cloth = "{piece.fabric.text()} {piece.cut.text()}"
+  "{piece.owner} hands {need.owner} {cloth} (piece {piece_id} for need {need_id}{turned})"
 }
 
 pub fn news_lines(post: Post, ring: Ring) -> List<Text> {

@@ -21,7 +21,7 @@ pub fn Cut.covers(self, other: Cut) -> Bool { @width >= other.width and @length 
 // In millionths of a square inch.
 pub fn Cut.area(self) -> Int { @width.units * @length.units }
 
-fn Cut.turned(self) -> Cut { Cut { width: @length, length: @width } }
+pub fn Cut.turned(self) -> Cut { Cut { width: @length, length: @width } }
 
 pub fn Need.accepts_cut(self, cut: Cut) -> Bool {
   // Whichever way it lies, she never gets less cloth than she asked for.

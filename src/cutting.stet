@@ -1,0 +1,72 @@
+// How a piece is cut for a need.
+//
+// A ring saves only its pieces and needs. So a change to these rules would also change what saved
+// rings hand over, and which offers count as rejected.
+import ./fabric { Cut, Inches, Length, Need, Piece }
+
+const min_leftover: Inches = 2
+
+// Each size is as it lies in the piece:
+//
+//     handed | side
+//     -------+-----
+//          end
+pub data Parts { handed: Cut, end: Cut? = none, side: Cut? = none }
+
+pub fn divide(piece: Piece, need: Need) -> Parts {
+  spec whole = piece.cut
+  spec wanted = if whole.covers(need.smallest) { need.smallest } else { need.smallest.turned() }
+
+  // **No cloth is made or lost.**
+  claim result.fit_together_as(whole)
+
+  // **Fit.** It's still large enough, and has to be turned only if the whole piece would.
+  claim need.accepts_cut(result.handed) == need.accepts_cut(whole)
+  claim result.handed.covers(need.smallest) == whole.covers(need.smallest)
+
+  // A cut is made exactly when she allows it and it leaves 2 inches, and then just at the need.
+  claim (result.end is not none) == (piece.may_cut and whole.length - wanted.length >= 2)
+  claim (result.side is not none) == (piece.may_cut and whole.width - wanted.width >= 2)
+  claim result.handed.length == if result.end is none { whole.length } else { wanted.length }
+  claim result.handed.width == if result.side is none { whole.width } else { wanted.width }
+
+  if not piece.may_cut { return Parts { handed: piece.cut } }
+  laid_out = if piece.cut.covers(need.smallest) { need.smallest } else { need.smallest.turned() }
+  (length, end_length) = cut_at(piece.cut.length, laid_out.length)
+  (width, side_width) = cut_at(piece.cut.width, laid_out.width)
+  Parts {
+    handed: Cut { width, length },
+    end: end_length.map(rest => Cut { width: piece.cut.width, length: rest }),
+    side: side_width.map(rest => Cut { width: rest, length }),
+  }
+}
+
+// Returns how much is handed over, and how much is left. A sliver isn't cut off.
+fn cut_at(whole: Length, mark: Length) -> (Length, Length?) {
+  if whole - mark < min_leftover { (whole, none) } else { (mark, Length(whole - mark)) }
+}
+
+// Whether each spot of `whole` is in exactly one part, and no part reaches outside it.
+spec fn Parts.fit_together_as(self, whole: Cut) -> Bool {
+  every x: Int {
+    every y: Int {
+      layers(whole, x, y)
+        == layers(@handed, x, y)
+          + layers(@side, x - @handed.width.units, y)
+          + layers(@end, x, y - @handed.length.units)
+    }
+  }
+}
+
+// How many layers of cloth a part has at a spot, which is measured from its own corner.
+spec fn layers(part: Cut?, x: Int, y: Int) -> Int {
+  if part is some(cut) and 0 <= x < cut.width.units and 0 <= y < cut.length.units { 1 } else { 0 }
+}
+
+// What the giver keeps, with the end before the side.
+pub fn Parts.kept(self) -> List<Cut> {
+  var kept = List<Cut>()
+  if @end is some(end) { kept.push(end) }
+  if @side is some(side) { kept.push(side) }
+  kept
+}

@@ -9,11 +9,12 @@ fn pick(edit rng: random.Rng, choices: [Str]) -> Text { choices[rng.below(choice
 
 // Most numbers are of her own listings and rings, or few commands would do anything.
 fn random_line(edit rng: random.Rng, state: State, member: Name) -> Text {
-  cloth = "{pick(edit rng, ["red", "tan", "blue"])} cotton {pick(edit rng, ["5x5", "5x9", "9x5"])}"
+  size = pick(edit rng, ["5x5", "5x9", "9x5", "10x16"])
+  cloth = "{pick(edit rng, ["red", "tan", "blue"])} cotton {size}"
   listing = rng.choice(state.listings_of(member).map(((id, _)) => id)) else 1
   ring_id = rng.choice(state.rings_of(member, 0).map(((id, _)) => id)) else 1
   match rng.below(8) {
-    0 | 1 => "HAVE {cloth}"
+    0 | 1 => "HAVE {cloth} {pick(edit rng, ["", "cut"])}"
     2 | 3 => "NEED {cloth} {pick(edit rng, ["", "turn"])}"
     4 => "DROP {listing}"
     5 => "REJECT {ring_id}"
@@ -23,7 +24,10 @@ fn random_line(edit rng: random.Rng, state: State, member: Name) -> Text {
 
 // Who would hand what to whom, as the members are told it, without the listings' numbers.
 fn as_told(ring: Ring) -> List<Text> {
-  wording.handover_lines(0, ring).map(line => Text(line.cut('(').0)).sorted()
+  wording.handover_lines(0, ring)
+    .filter(line => line.contains(" hands "))
+    .map(line => Text(line.cut('(').0))
+    .sorted()
 }
 
 // A proposal that the State kept refusing would hold back every ring after it.

@@ -1,6 +1,7 @@
 // One ring, and how its members answer it. Other modules can't write its fields.
 import crc
 import server/store
+import ./cutting { Parts }
 import ./fabric { Cut, Fabric, ListingId, Need, Piece }
 import ./refusal { Refusal }
 import ./words { Name }
@@ -14,12 +15,13 @@ pub data Handover { piece_id: ListingId, piece: Piece, need_id: ListingId, need:
 
 pub fn Handover.giver(self) -> read Name { @piece.owner }
 pub fn Handover.receiver(self) -> read Name { @need.owner }
+pub fn Handover.parts(self) -> Parts { cutting.divide(@piece, @need) }
 
-// All that a handover's two members see of it. Listing a piece or a need again doesn't change this.
+// Who hands what to whom. It's the same from whichever piece, and for whichever need.
 pub data Terms { giver: Name, receiver: Name, fabric: Fabric, cut: Cut }
 
 pub fn Handover.terms(self) -> Terms {
-  Terms { giver: @piece.owner, receiver: @need.owner, fabric: @piece.fabric, cut: @piece.cut }
+  Terms { giver: @piece.owner, receiver: @need.owner, fabric: @piece.fabric, cut: @parts().handed }
 }
 
 pub type Status = open | swapped | rejected(by: Name)
@@ -86,7 +88,10 @@ pub fn Ring.repeats(self, earlier: Ring) -> Bool {
   claim result
     == (@handovers.size == earlier.handovers.size and every theirs in earlier.handovers {
       any ours in @handovers {
-        ours.piece == theirs.piece and ours.need.owner == theirs.need.owner
+        ours.piece.owner == theirs.piece.owner
+          and ours.need.owner == theirs.need.owner
+          and ours.piece.fabric == theirs.piece.fabric
+          and ours.parts().handed == theirs.parts().handed
       }
     })
 
@@ -95,17 +100,15 @@ pub fn Ring.repeats(self, earlier: Ring) -> Bool {
 }
 
 // A number that a ring shares with every ring that repeats it, and with few others.
-pub fn Ring.fingerprint(self) -> Int {
-  @handovers.sum(handover => Int(checksum(handover.piece, handover.need.owner)))
-}
+pub fn Ring.fingerprint(self) -> Int { @handovers.sum(handover => Int(checksum(handover.terms()))) }
 
-fn checksum(piece: Piece, receiver: Name) -> u32 {
-  var sum = crc.crc32(0, piece.owner)
-  sum = crc.crc32(sum, piece.fabric.color)
-  sum = crc.crc32(sum, piece.fabric.material)
-  sum = crc.crc32(sum, u32(piece.cut.width.units).be_bytes())
-  sum = crc.crc32(sum, u32(piece.cut.length.units).be_bytes())
-  crc.crc32(sum, receiver)
+fn checksum(terms: Terms) -> u32 {
+  var sum = crc.crc32(0, terms.giver)
+  sum = crc.crc32(sum, terms.fabric.color)
+  sum = crc.crc32(sum, terms.fabric.material)
+  sum = crc.crc32(sum, u32(terms.cut.width.units).be_bytes())
+  sum = crc.crc32(sum, u32(terms.cut.length.units).be_bytes())
+  crc.crc32(sum, terms.receiver)
 }
 
 pub proof fn repeat_has_same_fingerprint(ring: Ring, earlier: Ring) {
@@ -113,12 +116,12 @@ pub proof fn repeat_has_same_fingerprint(ring: Ring, earlier: Ring) {
 
   claim ring.fingerprint() == earlier.fingerprint()
 
-  spec ours = ring.handovers.map(handover => (handover.piece, handover.need.owner))
-  spec theirs = earlier.handovers.map(handover => (handover.piece, handover.need.owner))
+  spec ours = ring.handovers.map(handover => handover.terms())
+  spec theirs = earlier.handovers.map(handover => handover.terms())
   prove ours.all_distinct(each => each)
   pigeonhole(theirs, each => each, ours)
   prove is_permutation(ours, theirs)
-  permutation_sum(ours, theirs, each => Int(checksum(each.0, each.1)))
+  permutation_sum(ours, theirs, each => Int(checksum(each)))
 }
 
 fn Ring.check_can_answer(self, member: Name) {

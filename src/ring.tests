@@ -62,6 +62,15 @@ test "a ring is unchanged by where it starts, or by its listings' numbers" {
     .repeats(ring)
 }
 
+test "a ring is unchanged if the same size is handed over, whole or cut from any piece" {
+  whole = ring_of(circle(["ann", "bo"]))
+  (size, is_same) = each(("44x36", true), ("10x12", true), ("10x10", true), ("11x36", false))
+  from_yardage = Handover { ..hand("ann", "bo"), piece: piece("ann", "red", size, may_cut: true) }
+  cut = ring_of([from_yardage, hand("bo", "ann")])
+  expect cut.repeats(whole) == is_same
+  expect (cut.fingerprint() == whole.fingerprint()) == is_same
+}
+
 // Opening a ring reads every rejected one that has its fingerprint.
 test "the rings that four members could reject seldom share a fingerprint" {
   names: List<Name> = ["ann", "bo", "cy", "di"]

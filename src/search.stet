@@ -5,6 +5,7 @@
 // does each member after her. Where several of a member's pieces would do, she gives the smallest
 // in area, or the oldest on a tie.
 import bitset { BitSet }
+import ./cutting
 import ./fabric { Cut, Fabric, ListingId, Need, Piece }
 import ./ring { Handover, Terms }
 import ./words { Name }
@@ -40,10 +41,11 @@ pub fn find_rings(market: Market, limit: Size) -> List<List<Handover>> {
 
 type Seat = Size  // A member's number in one search, so that sets of members can be bits.
 
-data Offer { id: ListingId, piece: Piece }
+// A copy is just like an older piece or need of hers that's still free, so it waits for that one.
+data Offer { id: ListingId, piece: Piece, is_copy: Bool = false }
 
-// `givers` is the other members who have a piece for this need.
-data Want { id: ListingId, need: Need, givers: BitSet }
+// `shelf` is a number for its fabric, and `givers` is the other members who have a piece for it.
+data Want { id: ListingId, need: Need, shelf: Int, givers: BitSet, is_copy: Bool = false }
 
 // What one member has left, with her offers in the order that she'd give them. `givers` is everyone
 // who has a piece for any of her needs.
@@ -60,20 +62,21 @@ fn Search.new(market: Market) -> Search {
     shelves.get_or_insert(piece.fabric, []).push((seat, piece.cut))
   }
 
-  for edit stall in search.stalls {
-    stall.offers.sort_by(offer => (offer.piece.cut.area(), offer.id))
-  }
-
   for (id, need) in market.needs {
     seat = search.seat_for(need.owner)
-    shelf = shelves.get(need.fabric) else continue
+    shelf = shelves.position(need.fabric) else continue
     var givers = BitSet()
-    for (giver, cut) in shelf {
+    for (giver, cut) in shelves.value_at(shelf) {
       if need.accepts_cut(cut) and giver != seat { givers.add(giver) }
     }
 
     search.stalls[seat].givers.add_all(givers)
-    search.stalls[seat].wants.push(Want { id, need, givers })
+    search.stalls[seat].wants.push(Want { id, need, shelf, givers })
+  }
+
+  for edit stall in search.stalls {
+    stall.offers.sort_by(offer => (offer.piece.cut.area(), offer.id))
+    stall.mark_copies()
   }
 
   search
@@ -94,13 +97,21 @@ fn Search.seat_of(self, name: Name) -> Seat {
 // Takes a handover's piece and need off the market.
 fn Search.remove(edit self, handover: Handover) {
   giver = @seat_of(handover.giver())
+  receiver = @seat_of(handover.receiver())
   @stalls[giver].offers.retain(offer => offer.id != handover.piece_id)
-  @stalls[@seat_of(handover.receiver())].wants.retain(want => want.id != handover.need_id)
+  @stalls[receiver].wants.retain(want => want.id != handover.need_id)
+  for seat in [giver, receiver] { @stalls[seat].mark_copies() }
 
   offers = copy @stalls[giver].offers
   for edit stall in @stalls {
     if stall.givers.has(giver) { stall.recheck(giver, offers) }
   }
+}
+
+fn Stall.mark_copies(edit self) {
+  var pieces = Set<Piece>(), needs = Set<Need>()
+  for edit offer in @offers { offer.is_copy = not pieces.add(offer.piece) }
+  for edit want in @wants { want.is_copy = not needs.add(want.need) }
 }
 
 // Brings the sets of givers up to date, now that `giver` has only these offers.
@@ -137,8 +148,9 @@ fn Search.ring_for(self, need_id: ListingId, owner: Name) -> List<Handover>? {
 fn Search.finish(self, chosen: [Handover], giver: Seat, size: Int, goal: Want) -> List<Handover>? {
   decreases size - chosen.size
 
+  var tried = Tried()
   if chosen.size >= size - 1 {
-    return @choices(giver, [copy goal])
+    return @new_choices(giver, @seat_of(goal.need.owner), goal, edit tried)
       .map(last => chosen + [last])
       .first_where(handovers => not @rejected.has(terms_of(handovers)))
   }
@@ -146,17 +158,20 @@ fn Search.finish(self, chosen: [Handover], giver: Seat, size: Int, goal: Want) -
   var in_ring = BitSet.of(chosen.map(handover => @seat_of(handover.giver())))
   in_ring.add(giver)
 
-  var choices = List<Handover>()
+  var wants = List<(Seat, read Want)>()
   for receiver in @leading_to(goal, size - chosen.size - 1, in_ring).iter() {
-    if @stalls[receiver].givers.has(giver) {
-      choices.append(@choices(giver, @stalls[receiver].wants))
+    if not @stalls[receiver].givers.has(giver) { continue }
+    for want in @stalls[receiver].wants {
+      if not want.is_copy and want.givers.has(giver) { wants.push((receiver, want)) }
     }
   }
 
-  choices.sort_by(handover => handover.need_id)
-  for choice in choices {
-    found = @finish(chosen + [choice], @seat_of(choice.receiver()), size, goal)
-    if found is not none { return found }
+  wants.sort_by_int(((_, want)) => want.id)
+  for (receiver, want) in wants {
+    for choice in @new_choices(giver, receiver, want, edit tried) {
+      found = @finish(chosen + [choice], receiver, size, goal)
+      if found is not none { return found }
+    }
   }
 
   none
@@ -177,14 +192,23 @@ fn Search.leading_to(self, goal: Want, steps: Int, excluded: BitSet) -> BitSet {
   members
 }
 
-// Returns the different things that `giver` could hand to the member who has these wants. Identical
-// pieces count once, and each meets only the oldest need that it can. The rest would have the same
-// terms, so one rejection could leave millions of rings to try.
-fn Search.choices(self, giver: Seat, wants: [Want]) -> List<Handover> {
+// The terms that one giver has tried, each as its receiver, shelf and size.
+type Tried = Set<(Seat, Int, Cut)>
+
+// Returns the ways for `giver` to meet a need on terms that she hasn't tried yet. Many pieces and
+// needs can give the same terms, so one rejection could otherwise leave millions of rings to try.
+fn Search.new_choices(
+  self,
+  giver: Seat,
+  receiver: Seat,
+  want: Want,
+  edit tried: Tried,
+) -> List<Handover> {
   var choices = List<Handover>()
   for offer in @stalls[giver].offers {
-    want = wants.first_where(want => want.need.accepts(offer.piece)) else continue
-    if choices.any(earlier => earlier.piece == offer.piece) { continue }
+    if offer.is_copy or not want.need.accepts(offer.piece) { continue }
+    handed = cutting.divide(offer.piece, want.need).handed
+    if not tried.add((receiver, want.shelf, handed)) { continue }
     choices.push(Handover {
       piece_id: offer.id,
       piece: offer.piece,

@@ -1,8 +1,14 @@
 import random
 import ./samples { need, piece }
 
-fn Market.have(edit self, owner: Name, color: words.Word, size: Str = "10x10") {
-  @pieces.push((@pieces.size + @needs.size + 1, piece(owner, color, size)))
+fn Market.have(
+  edit self,
+  owner: Name,
+  color: words.Word,
+  size: Str = "10x10",
+  may_cut: Bool = false,
+) {
+  @pieces.push((@pieces.size + @needs.size + 1, piece(owner, color, size, may_cut)))
 }
 
 fn Market.want(
@@ -96,6 +102,24 @@ test "after a rejection the next best ring is found, however many copies there a
   expect circles(market) == ["ann bo cy di"]
 }
 
+test "one rejection rules out every piece and need that would come to the same size" {
+  names: List<Name> = ["ann", "bo", "cy", "di"]
+  var market = Market {}
+  for n in 0..50 {
+    for i, name in names {
+      market.have(name, words.Word("c{i}"), "11x{20 + n}", may_cut: true)
+      market.want(name, words.Word("c{(i + 3) % 4}"), "10.{10 + n}x10")
+    }
+  }
+
+  expect find_rings(market, 100).size == 50
+  market.rejected = find_rings(market, 1)
+  expect circles(market) == []
+
+  market.want("cy", "c1", "10x12")
+  expect circles(market) == ["ann bo cy di"]
+}
+
 // ## A plain version, which tries every ring
 
 fn plain_fits(offered: Piece, wanted: Need) -> Bool {
@@ -118,8 +142,19 @@ fn plain_rings(possible: [Handover], chain: [Handover]) -> List<List<Handover>> 
     .flat_map(next => plain_rings(possible, chain + [next]))
 }
 
+fn plain_handed(step: Handover) -> Piece {
+  var size = copy step.piece.cut
+  var across = step.need.smallest.width
+  var along = step.need.smallest.length
+  if across > size.width or along > size.length { swap(edit across, edit along) }
+  if step.piece.may_cut and size.length >= along + 2 { size.length = along }
+  if step.piece.may_cut and size.width >= across + 2 { size.width = across }
+  Piece { ..step.piece, cut: size, may_cut: false }
+}
+
 fn plain_is_same(a: [Handover], b: [Handover]) -> Bool {
-  a.size == b.size and a.all(x => b.any(y => x.piece == y.piece and x.need.owner == y.need.owner))
+  a.size == b.size
+    and a.all(x => b.any(y => x.need.owner == y.need.owner and plain_handed(x) == plain_handed(y)))
 }
 
 fn plain_rank(handovers: [Handover]) -> List<Int> {
@@ -159,16 +194,18 @@ fn plain_search(market: Market) -> List<List<Handover>> {
 fn random_market(seed: u64) -> Market {
   names: List<Name> = ["ann", "bo", "cy", "di", "em", "flo", "gwen"]
   colors: List<words.Word> = ["red", "tan", "blue", "gold", "pink"]
-  sizes = ["5x5", "5x9", "9x5", "9x9"]
+  sizes = ["5x5", "5x9", "9x5", "9x9", "7x9", "6x12"]
   var rng = random.new(seed), market = Market {}
   name_count = 3 + rng.below(5)
   color_count = 2 + rng.below(4)
+  size_count = 4 + rng.below(3)
+  cut_halves = rng.below(3)  // None, half or all of the pieces may be cut.
   for _ in 0..10 + rng.below(20) {
     name = names[rng.below(name_count)]
     color = colors[rng.below(color_count)]
-    size = sizes[rng.below(4)]
+    size = sizes[rng.below(size_count)]
     if rng.below(2) == 0 {
-      market.have(name, color, size)
+      market.have(name, color, size, rng.below(2) < cut_halves)
     } else {
       market.want(name, color, size, rng.below(2) == 0)
     }

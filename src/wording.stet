@@ -24,14 +24,18 @@ pub fn status_line(id: RingId, ring: Ring) -> Text {
 }
 
 pub fn handover_lines(id: RingId, ring: Ring) -> List<Text> {
-  ring.handovers.map(handover => "ring {id}: {handover_text(handover)}")
+  ring.handovers.flat_map(handover => handover_texts(handover)).map(text => "ring {id}: {text}")
 }
 
-fn handover_text(handover: Handover) -> Text {
+fn handover_texts(handover: Handover) -> List<Text> {
   Handover { piece_id, piece, need_id, need } = handover
-  turned = if piece.cut.covers(need.smallest) { "" } else { ", turned sideways" }
-  cloth = "{piece.fabric.text()} {piece.cut.text()}"
-  "{piece.owner} hands {need.owner} {cloth} (piece {piece_id} for need {need_id}{turned})"
+  parts = handover.parts()
+  turned = if parts.handed.covers(need.smallest) { "" } else { ", turned sideways" }
+  hands = "{piece.owner} hands {need.owner} {piece.fabric.text()} {parts.handed.text()}"
+  source = "piece {piece_id} for need {need_id}{turned}"
+  kept = parts.kept().map(cut => cut.text())
+  if kept.is_empty() { return ["{hands} ({source})"] }
+  ["{hands} (cut from {source})", "{piece.owner} keeps {piece.fabric.text()} {kept.join(" and ")}"]
 }
 
 pub fn news_lines(post: Post, ring: Ring) -> List<Text> {

@@ -59,9 +59,10 @@ try:
     assert cy.ask("RINGS") == ["ring 2 (cy, di): swapped"]
     assert cy.ask("LIST") == di.ask("LIST") == []
 
-    # Her smaller piece would go first, if Bo's rejection had been forgotten.
+    # Her smaller pieces would go first, if Bo's rejection of a 10x10 had been forgotten.
+    ann.ask("HAVE red cotton 22x18 cut")
     ann.ask("HAVE red cotton 44x72")
     assert any(line.startswith("* ring 3: proposed") for line in ann.file)
-    assert ann.ask("SHOW 3")[1] == "ring 3: ann hands bo red cotton 44x72 (piece 9 for need 4)"
+    assert ann.ask("SHOW 3")[1] == "ring 3: ann hands bo red cotton 44x72 (piece 10 for need 4)"
 finally:
     server.kill()

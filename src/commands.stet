@@ -79,8 +79,9 @@ pub spec fn names_ring_of(change: Change, state: State, member: Name) -> Bool {
   change is :agree(id) | :reject(id) | :say(id, _) and state.her_ring(member, id) is not none
 }
 
-// A new listing is hers, and is what she typed. An old one changes only if it's hers and she drops
-// it, or if it's in the ring that she answers.
+// A new listing is hers, and is what she typed, unless it's left over from a swap that she
+// completes. An old one changes only if it's hers and she drops it, or if it's in the ring that she
+// answers.
 pub spec fn lists_only_as(member: Name, change: Change, before: State, after: State) -> Bool {
   every id: ListingId {
     after.listing_at(id) == before.listing_at(id) or match (before.listing_at(id), change) {
@@ -88,6 +89,10 @@ pub spec fn lists_only_as(member: Name, change: Change, before: State, after: St
         after.listing_at(id)?.item == Item.piece(Piece { owner: member, fabric, cut, may_cut })
       (none, :need(fabric, smallest, may_turn)) =>
         after.listing_at(id)?.item == Item.need(Need { owner: member, fabric, smallest, may_turn })
+      (none, :agree(ring_id)) => after.her_ring(member, ring_id) is some(ring)
+        and ring.status is :swapped
+        and after.listing_at(id)?.item is some(:piece(leftover))
+        and any handover in ring.handovers { handover.leaves(leftover) }
       (some(listing), :drop(dropped)) =>
         id == dropped and listing.item.owner() == member and after.listing_at(id) is none
       (some(_), :agree(ring_id)) =>

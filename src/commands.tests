@@ -30,9 +30,16 @@ fn as_told(ring: Ring) -> List<Text> {
     .sorted()
 }
 
+// The area of all the pieces that are listed.
+fn listed_area(state: State) -> Int {
+  names.flat_map(name => state.listings_of(name)).sum(((_, listing)) => {
+    if listing.item is :piece(piece) { piece.cut.area() } else { 0 }
+  })
+}
+
 // A proposal that the State kept refusing would hold back every ring after it.
-test "whatever members do, every proposal opens, and none is one that they rejected" {
-  var swaps = 0, rejections = 0
+test "whatever members do, every proposal opens, none was rejected, and no cloth is lost" {
+  var swaps = 0, cuts = 0, rejections = 0
   for seed in 0..30 {
     var rng = random.new(u64(seed)), state = State.new(), rejected = Set<List<Text>>()
     for _ in 0..150 {
@@ -41,7 +48,15 @@ test "whatever members do, every proposal opens, and none is one that they rejec
         protocol.parse(random_line(edit rng, state, member)) else panic("it's a change")
       var draft = copy state
       outcome = apply(edit draft, member, change) catch _ { continue }
+      if change is :agree(id) {
+        ring = draft.ring_for(member, id)
+        handed = ring.handovers.sum(handover => handover.parts().handed.area())
+        expect listed_area(state) - listed_area(draft)
+          == if ring.status is :swapped { handed } else { 0 }
+      }
+
       state = draft
+      cuts += outcome.printed.count(line => line.contains(" keeps "))
       if not outcome.printed.is_empty() { swaps += 1 }
       if change is :reject(id) { rejected.add(as_told(state.ring_for(member, id))) }
 
@@ -54,5 +69,5 @@ test "whatever members do, every proposal opens, and none is one that they rejec
     rejections += rejected.size
   }
 
-  expect swaps > 30 and rejections > 30
+  expect swaps > 30 and cuts > 30 and rejections > 30
 }

@@ -70,3 +70,19 @@ pub fn Parts.kept(self) -> List<Cut> {
   if @side is some(side) { kept.push(side) }
   kept
 }
+
+// Which of those go on her list. There's always room for one, in place of the piece.
+pub fn Parts.listed(self, has_room_for_two: Bool) -> List<Cut> {
+  claim every cut in result { @end == cut or @side == cut }
+  claim if has_room_for_two or @kept().size < 2 {
+    result == @kept()
+  } else {
+    result.size == 1 and every cut in @kept() { cut.area() <= result[0].area() }
+  }
+
+  if not has_room_for_two and @end is some(end) and @side is some(side) {
+    return [if side.area() > end.area() { side } else { end }]
+  }
+
+  @kept()
+}

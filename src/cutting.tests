@@ -30,3 +30,9 @@ test "a leftover may be under 2 inches along its cut" {
 test "a piece that isn't marked goes whole" {
   expect sizes("44x36", "10x10", may_cut: false) == "44x36"
 }
+
+test "with room for one leftover, the larger is listed, or the end on a tie" {
+  (size, expected) = each(("20x15", "20x5"), ("20x14.999", "10x10"), ("20x10", "10x10"))
+  parts = divide(piece("ann", "red", size, may_cut: true), need("bo", "red"))
+  expect parts.listed(has_room_for_two: false).map(cut => cut.text()) == [expected]
+}

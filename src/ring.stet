@@ -17,6 +17,14 @@ pub fn Handover.giver(self) -> read Name { @piece.owner }
 pub fn Handover.receiver(self) -> read Name { @need.owner }
 pub fn Handover.parts(self) -> Parts { cutting.divide(@piece, @need) }
 
+// Whether `leftover` is the end or the side that's cut off, as its owner would list it.
+pub spec fn Handover.leaves(self, leftover: Piece) -> Bool {
+  leftover.owner == @piece.owner
+    and leftover.fabric == @piece.fabric
+    and leftover.may_cut
+    and (@parts().end == leftover.cut or @parts().side == leftover.cut)
+}
+
 // Who hands what to whom. It's the same from whichever piece, and for whichever need.
 pub data Terms { giver: Name, receiver: Name, fabric: Fabric, cut: Cut }
 

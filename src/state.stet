@@ -128,10 +128,16 @@ pub fn State.add_listing(edit self, item: Item) -> ListingId {
   claim if succeeds and (old self).is_valid() { @is_valid() }
   claim if succeeds { @listings.row(result) == Listing { item } }
 
-  listed = @listings_of(item.owner())
-  of_its_kind = listed.count(((_, other)) => (other.item is :piece(_)) == (item is :piece(_)))
-  if of_its_kind >= max_listings { fail Refusal.many }
+  if not @has_room_for(item) { fail Refusal.many }
+  @put_in_line(item)
+}
 
+fn State.has_room_for(self, item: Item) -> Bool {
+  listed = @listings_of(item.owner())
+  listed.count(((_, other)) => (other.item is :piece(_)) == (item is :piece(_))) < max_listings
+}
+
+fn State.put_in_line(edit self, item: Item) -> ignorable ListingId {
   id = @advance(:listings)
   @listings.insert(id, Listing { item })
   @advance(:market_changes)
@@ -399,7 +405,8 @@ pub fn State.open_ring(edit self, proposed: Ring) -> RingId? {
   id
 }
 
-// Returns the ring as it now stands. Once it's swapped, its pieces and needs are gone.
+// Returns the ring as it now stands. Once it's swapped, its pieces and needs are gone, and its
+// leftovers are listed.
 pub fn State.agree(edit self, member: Name, id: RingId) -> Ring {
   claim if succeeds and (old self).is_valid() { @is_valid() and @version_follows(old self) }
   claim if succeeds {
@@ -427,6 +434,7 @@ pub fn State.agree(edit self, member: Name, id: RingId) -> Ring {
   @rooms.post(id, answered, :agreed(member))
   if answered.status is :swapped {
     @rooms.post(id, answered, :swapped)
+    @list_leftovers(@leftovers_of(answered))
     @remove_listings(answered)
   }
 
@@ -473,6 +481,19 @@ fn State.set_holder(edit self, ring: Ring, holder: RingId?) {
   }
 
   @advance(:market_changes)
+}
+
+// Returns what a swap adds to its members' lists, which still have the ring's own pieces.
+fn State.leftovers_of(self, ring: Ring) -> List<Piece> {
+  ring.handovers.flat_map(handover => {
+    handover.parts()
+      .listed(has_room_for_two: @has_room_for(:piece(handover.piece)))
+      .map(cut => Piece { ..handover.piece, cut })
+  })
+}
+
+fn State.list_leftovers(edit self, leftovers: [Piece]) {
+  for leftover in leftovers { @put_in_line(:piece(leftover)) }
 }
 
 fn State.remove_listings(edit self, ring: Ring) {

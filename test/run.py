@@ -1,5 +1,6 @@
 #!/usr/bin/env python3
-# Runs the built server: a swap is printed, it survives a kill, and SIGTERM stops the server.
+# Runs the built server: a swap is printed, it and its leftovers survive a kill, and SIGTERM stops
+# the server.
 import os
 import socket
 import subprocess
@@ -59,5 +60,28 @@ try:
         "ring 1: bo hands cy blue linen 12x30 (piece 3 for need 6, turned sideways)",
         "ring 1: cy hands ann gold silk 6.5x9 (piece 5 for need 2)",
     ]
+
+    server = start_server()
+    ann, bo = (Member("LOGIN", name) for name in ["ann", "bo"])
+    ann.send("HAVE red cotton 100000x100000 cut", "NEED blue linen 9x9")
+    ann.wait_for("OK need 8")
+    bo.send("HAVE blue linen 9x9", "NEED red cotton 0.001x10")
+    for member in [ann, bo]:
+        member.wait_for("* ring 2: proposed, so AGREE 2 or REJECT 2")
+        member.send("AGREE 2")
+        member.wait_for("OK")
+    assert [server.stdout.readline() for _ in range(3)] == [
+        "ring 2: ann hands bo red cotton 0.001x10 (cut from piece 7 for need 10)\n",
+        "ring 2: ann keeps red cotton 100000x99990 and 99999.999x10\n",
+        "ring 2: bo hands ann blue linen 9x9 (piece 9 for need 8)\n",
+    ]
+
+    server.kill()
+    server.wait()
+    server = start_server()
+    ann = Member("LOGIN", "ann")
+    ann.send("LIST")
+    ann.wait_for("- piece 11: red cotton 100000x99990 cut")
+    ann.wait_for("- piece 12: red cotton 99999.999x10 cut")
 finally:
     server.kill()

@@ -40,12 +40,13 @@ pub fn find_rings(market: Market, limit: Size) -> List<List<Handover>> {
 // ## Who can give to whom
 
 type Seat = Size  // A member's number in one search, so that sets of members can be bits.
+type Shelf = Int  // A fabric's number in one search, which is quicker to compare than its words.
 
 // A copy is just like an older piece or need of hers that's still free, so it waits for that one.
-data Offer { id: ListingId, piece: Piece, is_copy: Bool = false }
+data Offer { id: ListingId, piece: Piece, shelf: Shelf, is_copy: Bool = false }
 
-// `shelf` is a number for its fabric, and `givers` is the other members who have a piece for it.
-data Want { id: ListingId, need: Need, shelf: Int, givers: BitSet, is_copy: Bool = false }
+// `givers` is the other members who have a piece for this need.
+data Want { id: ListingId, need: Need, shelf: Shelf, givers: BitSet, is_copy: Bool = false }
 
 // What one member has left, with her offers in the order that she'd give them. `givers` is everyone
 // who has a piece for any of her needs.
@@ -58,8 +59,9 @@ fn Search.new(market: Market) -> Search {
   var shelves = Map<Fabric, List<(Seat, Cut)>>()
   for (id, piece) in market.pieces {
     seat = search.seat_for(piece.owner)
-    search.stalls[seat].offers.push(Offer { id, piece })
-    shelves.get_or_insert(piece.fabric, []).push((seat, piece.cut))
+    shelf = shelves.position_or_insert(piece.fabric, [])
+    search.stalls[seat].offers.push(Offer { id, piece, shelf })
+    shelves.value_at(shelf).push((seat, piece.cut))
   }
 
   for (id, need) in market.needs {
@@ -193,7 +195,7 @@ fn Search.leading_to(self, goal: Want, steps: Int, excluded: BitSet) -> BitSet {
 }
 
 // The terms that one giver has tried, each as its receiver, shelf and size.
-type Tried = Set<(Seat, Int, Cut)>
+type Tried = Set<(Seat, Shelf, Cut)>
 
 // Returns the ways for `giver` to meet a need on terms that she hasn't tried yet. Many pieces and
 // needs can give the same terms, so one rejection could otherwise leave millions of rings to try.
@@ -206,7 +208,8 @@ fn Search.new_choices(
 ) -> List<Handover> {
   var choices = List<Handover>()
   for offer in @stalls[giver].offers {
-    if offer.is_copy or not want.need.accepts(offer.piece) { continue }
+    fits = offer.shelf == want.shelf and want.need.accepts_cut(offer.piece.cut)
+    if offer.is_copy or not fits { continue }
     handed = cutting.divide(offer.piece, want.need).handed
     if not tried.add((receiver, want.shelf, handed)) { continue }
     choices.push(Handover {

@@ -14,7 +14,7 @@ pub const rings_listed = 50
 pub data Outcome { reply: Text = "OK", printed: List<Text> = [] }
 
 pub fn apply(edit state: State, member: Name, change: Change) -> Outcome {
-  // **Only as herself.** She lists, drops, answers and talks for nobody else.
+  // **Only as herself.** She lists, drops, answers and talks for nobody else, apart from leftovers.
   claim if succeeds { lists_only_as(member, change, old state, state) }
   claim if succeeds { answers_only_as(member, change, old state, state) }
   claim if succeeds { talks_only_as(member, change, old state, state) }
@@ -27,6 +27,12 @@ pub fn apply(edit state: State, member: Name, change: Change) -> Outcome {
   }
 
   claim if succeeds and (old state).is_valid() { state.version_follows(old state) }
+
+  // **Leftovers.** They're listed in the same change as their swap.
+  claim if succeeds and (old state).is_valid() and change is :agree(id) {
+    state.ring_at(id) is some(now)
+      and if now.status is :swapped { state.has_leftovers_of(now, old state) }
+  }
 
   // Refusing everything would meet those, so this says when a change is accepted. For HAVE and
   // NEED, that's only tested, and this says that they make exactly one listing.

@@ -65,6 +65,8 @@ spec fn layers(part: Cut?, x: Int, y: Int) -> Int {
 
 // What the giver keeps, with the end before the side.
 pub fn Parts.kept(self) -> List<Cut> {
+  claim every cut: Cut { result.has(cut) == (@end == cut or @side == cut) }
+
   var kept = List<Cut>()
   if @end is some(end) { kept.push(end) }
   if @side is some(side) { kept.push(side) }

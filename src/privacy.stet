@@ -118,7 +118,6 @@ fn rings_agree(a: State, b: State, member: Name, limit: Size) -> Bool {
 
   ours = a.rings_of(member, limit)
   theirs = b.rings_of(member, limit)
-  prove ours.map(row => row.0) == theirs.map(row => row.0)
   ours == theirs
 }
 

@@ -14,7 +14,7 @@ import time
 
 PORT = int(os.environ["PORT"])
 MEMBERS = 1000
-HANDOVER = re.compile(r"\* ring (\d+): (\S+) hands (\S+) .*\(piece (\d+) for need (\d+)")
+HANDOVER = re.compile(r"\* ring (\d+): (\S+) hands (\S+) .*\((?:cut from )?piece (\d+) for need (\d+)")
 
 
 def any_fabric(low, high):
@@ -32,7 +32,20 @@ SHAPES = {
     "too-long": lambda n, i: (f"c{n % 5} silk {i + 1}x9", f"c{(n + 1) % 5} silk 1x{i % 9 + 1}"),
     # The same with four, so there are billions of rings to choose from.
     "fours": lambda n, i: (f"c{n % 4} silk {i + 1}x9", f"c{(n + 1) % 4} silk 1x{i % 9 + 1}"),
+    # Rings of four again, where each of a member's needs has a size of its own.
+    "yardage": lambda n, i: (f"c{n % 4} silk 44x{i + 60}", f"c{(n + 1) % 4} silk 10x{i + 1}"),
 }
+
+
+def marked_cut(shape):
+    def listings(n, i):
+        piece, need = shape(n, i)
+        return f"{piece} cut", need
+
+    return listings
+
+
+SHAPES |= {f"{name}-cut": marked_cut(shape) for name, shape in SHAPES.items()}
 
 
 class Member:

@@ -11,11 +11,30 @@ import time
 sys.dont_write_bytecode = True
 from full_guild import Member, run_shapes
 
-HANDOVER = re.compile(r"\* ring (\d+): (.*) \(piece ")
+HANDOVER = re.compile(r"\* ring (\d+): (.*) \((?:cut from )?piece ")
 
-# Each shape is a number of groups, the members in each, and how many pieces each member has.
-# Everyone also has 50 needs, and the search meets each of her rejected rings once for each need.
-SHAPES = {"pairs": (450, 2, 15), "fours": (240, 4, 4)}
+
+# Each of these gives a member's pieces and needs, so that she can hand over `count` sizes.
+def whole(count):
+    return [f"{i + 44}x20" for i in range(count)], ["1x1"] * 50
+
+
+def cut(count):
+    return [f"44x{i + 60} cut" for i in range(50)], [f"10x{i % count + 1}" for i in range(50)]
+
+
+# No two needs are alike, but the slivers that stay on make many come to the same size.
+def slivers(count):
+    return cut(count)[0], [f"43.{i:02}x{i % count + 1}" for i in range(50)]
+
+
+# Each shape is a number of groups, the members in each, the sizes that each can hand over, and how.
+# Everyone has 50 needs, and the search meets each of her rejected rings once for each need.
+SHAPES = {
+    f"{name}-{lists.__name__}": (*numbers, lists)
+    for lists in [whole, cut, slivers]
+    for name, numbers in {"pairs": (450, 2, 15), "fours": (240, 4, 4)}.items()
+}
 
 
 class Listener(Member):
@@ -41,7 +60,8 @@ class Listener(Member):
 
 
 async def reject_all(shape):
-    group_count, size, piece_count = shape
+    group_count, size, offer_count, lists = shape
+    pieces, needs = lists(offer_count)
     groups = [[Listener(size) for _ in range(size)] for _ in range(group_count)]
     offered = [asyncio.Queue() for _ in groups]
     for g, group in enumerate(groups):
@@ -51,10 +71,12 @@ async def reject_all(shape):
 
     async def reject_in(g):
         for m, member in enumerate(groups[g]):
-            await member.change(*[f"NEED c{g} m{(m + 1) % size} 1x1"] * 50)
-            await member.change(*[f"HAVE c{g} m{m} {i + 1}x9" for i in range(piece_count)])
+            await member.change(*[f"NEED c{g} m{(m + 1) % size} {need}" for need in needs])
+            # One member's pieces are whole and all different, so no two open rings are alike.
+            hers = pieces if m > 0 else whole(offer_count)[0]
+            await member.change(*[f"HAVE c{g} m{m} {piece}" for piece in hers])
         rejected = set()
-        while len(rejected) < piece_count**size:
+        while len(rejected) < offer_count**size:
             ring, handovers = await offered[g].get()
             assert handovers not in rejected, handovers
             rejected.add(handovers)

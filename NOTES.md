@@ -1,7 +1,8 @@
 # Notes
 
 ## Open questions
-None.
+- **Should a listing in an open ring be correctable?** The ticket doesn't say. A new size could leave an offer too small, change what others agreed to, or make leftovers of cloth that isn't there (rules 1, 4 and 11). So it gets `ERR held`, as `DROP` does, even where the ring would still work.
+- **May a member whose corrections spoil two searches be left out, as a dropper is?** She is, since she could otherwise hold everyone up (rule 9). Her needs keep their places, but a newer need may get what she wanted in that round. A correction that leaves the ring possible spoils nothing.
 
 ## Rules that must always hold
 1. What I'm offered, whole or cut, is my color and material, and at least my size. It's turned sideways only if I allowed that.
@@ -16,6 +17,8 @@ None.
 10. While the server runs, no member has more than 2,000 changes saved in any 24 hours.
 11. Cutting never makes or loses cloth: what I hand over and what I keep fit together into exactly the piece that I listed, with the grain as it was.
 12. My piece is cut only if I marked it `cut` and everyone agreed, and no leftover is listed twice.
+13. Correcting a size never costs me my place in line, and never changes the listing's fabric, its `cut` or its `turn`.
+14. Nobody else can correct my listing.
 
 ## Other rules
 - A ring is "unchanged" when the same people would hand the same people the same color, material and size, whether it's whole or cut from any piece. A 10x24 isn't a 24x10, since the grain differs. A rejection lasts forever.
@@ -24,8 +27,9 @@ None.
 - Gaps in the numbering may show that other rings exist, or that a giver had no room for a leftover. Someone who is offered a piece may also guess that it was just freed.
 - The printout is a convenience. News and `SHOW` are the record.
 - Waiting is counted for each need, from when it was listed. A rejection doesn't cost it its place.
-- Rings are chosen from the lists as they stood when the search began. A listing that's added or freed during a search waits for the next one, however old it is.
-- A member spoils a search if, while it runs, she drops a listing that it chose, or rejects a ring just like one that it chose. The rings ahead of hers are opened, and the search is run again for the rest.
+- Rings are chosen from the lists as they stood when the search began. A listing that's added or freed during a search waits for the next one, however old it is. So does a ring that only a correction during the search makes possible.
+- If a listing that a search chose is corrected while it runs, its ring opens with the new size, so long as the piece still meets the need and the ring wasn't rejected.
+- A member spoils a search if, while it runs, she drops a listing that it chose, corrects one so that it no longer fits, or rejects a ring just like one that it chose. If corrections turn a chosen ring into a rejected one, everyone who made them has spoiled it. The rings ahead of hers are opened, and the search is run again for the rest.
 - After one spoiled search, her other listings still count. After a second, she's left out until no ring is waiting to be opened, so a newer need may get what she wanted. Her needs keep their places, and she's then matched again without sending anything.
 - A color or a material is one word of up to 32 bytes, such as `sky-blue`. It may be in any script. Words match only if they're spelled alike, apart from capitals, so `navy` isn't `blue`, and `WEISS` isn't `weiß`.
 - A size has up to three decimal places, and is at most 100,000 inches each way.
@@ -34,7 +38,7 @@ None.
 - The 2 inches apply only across the cut, so a 1-inch strip can leave a side of 43x1.
 - Leftovers are listed with the swap, marked `cut`, and numbered as the ring shows them. They use none of her minute or her day.
 - With room for only one of two leftovers, the larger in area is listed, or the end on a tie. The other gets no number and no news of its own, and the ring still shows that she keeps it.
-- A piece or a need that's in an open ring can't be dropped. A swap takes both off the lists.
+- A piece or a need that's in an open ring can't be dropped or given another size, though a `RESIZE` to the size that it has gets `OK`. A swap takes both off the lists.
 - If two identical rings are open, rejecting one leaves the other open.
 - A room stays open for talk after its swap, but not after a rejection.
 - A member's latest 200 messages in each room are kept, of up to 500 bytes each. Rings and their other news are kept for good, and the daily limit is the only one on how they grow.

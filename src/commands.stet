@@ -14,7 +14,8 @@ pub const rings_listed = 50
 pub data Outcome { reply: Text = "OK", printed: List<Text> = [] }
 
 pub fn apply(edit state: State, member: Name, change: Change) -> Outcome {
-  // **Only as herself.** She lists, drops, answers and talks for nobody else, apart from leftovers.
+  // **Only as herself.** She lists, corrects, drops, answers and talks for nobody else, apart from
+  // leftovers.
   claim if succeeds { lists_only_as(member, change, old state, state) }
   claim if succeeds { answers_only_as(member, change, old state, state) }
   claim if succeeds { talks_only_as(member, change, old state, state) }
@@ -34,6 +35,13 @@ pub fn apply(edit state: State, member: Name, change: Change) -> Outcome {
       and if now.status is :swapped { state.has_leftovers_of(now, old state) }
   }
 
+  // **Her place in line.** The new size is listed under the same number, and no other is used up.
+  claim if succeeds and change is :resize(id, size) {
+    state.her_listing(member, id) is some(now)
+      and now.item.has_size(size)
+      and state.last_listing_id() == (old state).last_listing_id()
+  }
+
   // Refusing everything would meet those, so this says when a change is accepted. For HAVE and
   // NEED, that's only tested, and this says that they make exactly one listing.
   claim match change {
@@ -46,6 +54,9 @@ pub fn apply(edit state: State, member: Name, change: Change) -> Outcome {
           }
       }
     }
+    :resize(id, size) => succeeds
+      == ((old state).her_listing(member, id) is some(was)
+        and (was.ring is none or was.item.has_size(size)))
     :drop(id) => succeeds
       == ((old state).listing_at(id) is some(was)
         and was.item.owner() == member
@@ -69,6 +80,7 @@ pub fn apply(edit state: State, member: Name, change: Change) -> Outcome {
       id = state.add_listing(:need(Need { owner: member, fabric, smallest, may_turn }))
       return Outcome { reply: "OK need {id}" }
     }
+    :resize(id, size) => state.resize_listing(member, id, size)
     :drop(id) => state.drop_listing(member, id)
     :agree(id) => {
       ring = state.agree(member, id)
@@ -86,8 +98,8 @@ pub spec fn names_ring_of(change: Change, state: State, member: Name) -> Bool {
 }
 
 // A new listing is hers, and is what she typed, unless it's left over from a swap that she
-// completes. An old one changes only if it's hers and she drops it, or if it's in the ring that she
-// answers.
+// completes. An old one changes only if it's hers and she corrects or drops it, or if it's in the
+// ring that she answers.
 pub spec fn lists_only_as(member: Name, change: Change, before: State, after: State) -> Bool {
   every id: ListingId {
     after.listing_at(id) == before.listing_at(id) or match (before.listing_at(id), change) {
@@ -99,6 +111,11 @@ pub spec fn lists_only_as(member: Name, change: Change, before: State, after: St
         and ring.status is :swapped
         and after.listing_at(id)?.item is some(:piece(leftover))
         and any handover in ring.handovers { handover.leaves(leftover) }
+      (some(listing), :resize(resized, _)) => id == resized
+        and listing.item.owner() == member
+        and after.listing_at(id) is some(now)
+        and now.item.is_same_but_for_size(listing.item)
+        and now.ring == listing.ring
       (some(listing), :drop(dropped)) =>
         id == dropped and listing.item.owner() == member and after.listing_at(id) is none
       (some(_), :agree(ring_id)) =>

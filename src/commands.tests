@@ -13,11 +13,12 @@ fn random_line(edit rng: random.Rng, state: State, member: Name) -> Text {
   cloth = "{pick(edit rng, ["red", "tan", "blue"])} cotton {size}"
   listing = rng.choice(state.listings_of(member).map(((id, _)) => id)) else 1
   ring_id = rng.choice(state.rings_of(member, 0).map(((id, _)) => id)) else 1
-  match rng.below(8) {
+  match rng.below(9) {
     0 | 1 => "HAVE {cloth} {pick(edit rng, ["", "cut"])}"
     2 | 3 => "NEED {cloth} {pick(edit rng, ["", "turn"])}"
     4 => "DROP {listing}"
     5 => "REJECT {ring_id}"
+    6 => "RESIZE {listing} {size}"
     else => "AGREE {ring_id}"
   }
 }

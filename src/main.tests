@@ -135,7 +135,8 @@ test "a member lists and drops her own pieces and needs, and nobody else's" {
 test "a stranger can't list anything" {
   with_server(() => {
     dial("stranger")
-    expect send("stranger", each("HAVE red cotton 5x5", "LIST")) == Refusal.stranger.line()
+    expect send("stranger", each("HAVE red cotton 5x5", "RESIZE 1 5x5", "LIST"))
+      == Refusal.stranger.line()
   })
 }
 
@@ -242,7 +243,7 @@ test "past her day's limit nothing is saved, but she still looks, hears and is o
     wait(23h + 50m)
     saved = stored_rows()
     expect send_all("ann", Try.all.map(each => Text(each.line)))
-      == List.filled(6, Refusal.slow.line())
+      == List.filled(7, Refusal.slow.line())
     expect stored_rows() == saved
     wait(3m)
     expect send("ann", "AGREE 1") == "OK"
@@ -252,6 +253,7 @@ test "past her day's limit nothing is saved, but she still looks, hears and is o
 table Try | line: Str {
   have    | "HAVE tan wool 1x1"
   need    | "NEED tan silk 1x1"
+  resize  | "RESIZE 5 2x2"
   drop    | "DROP 5"
   say     | "SAY 1 Tuesday?"
   agree   | "AGREE 1"
@@ -809,7 +811,7 @@ fn seen_by_outsiders(cloth: Str, secret_lines: [(Text, Text)]) -> List<Text> {
     probes = ["LIST", "RINGS", "SHOW 1", "SHOW 2", "AGREE 2", "REJECT 2", "SAY 2 Hi", "DROP 5"]
     for name in ["bo", "di"] {
       seen.push(news_at_login("{name} again", name))
-      for line in probes[..] + ["HAVE tan wool 1x1", "SAY 1 Hi"] {
+      for line in probes[..] + ["RESIZE 5 5x5", "RESIZE 5 6x6", "HAVE tan wool 1x1", "SAY 1 Hi"] {
         seen.push(exchange(name, "{line}\n"))
       }
     }
@@ -1079,5 +1081,160 @@ test "whatever fails, a swap is saved with its leftovers or not at all" {
     was_saved = seen == ("- ring 1 (ann, bo): swapped\nOK", leftover_list)
     was_dropped = seen == ("- ring 1 (ann, bo): waiting for bo\nOK", uncut_list)
     expect was_saved or (was_dropped and reply != "OK")
+  })
+}
+
+// ## Correcting a size
+
+// Has a new member send these lines, none of which may be refused.
+fn join_and_send(name: Str, lines: [Text]) {
+  join(name)
+  expect send_all(name, lines).count(reply => reply.starts_with("OK")) == lines.size
+  wait(2s)
+}
+
+test "a correction changes only the size, uses no number, and outlasts a power failure" {
+  corrected = "- piece 1: red cotton 17.5x21 cut\n- need 2: blue linen 20x12 turn\nOK"
+  with_server(() => {
+    join_and_send("ann", ["HAVE red cotton 18x22 cut", "NEED blue linen 24x12 turn"])
+    for line in ["RESIZE 1 17.5x21", "resize 2 20x12", "RESIZE 2 20x12"] {
+      expect send("ann", line) == "OK"
+    }
+
+    expect send("ann", "LIST") == corrected
+    power_loss()
+    start([])
+    _ = log_in("again", "ann")
+    expect send("again", "LIST") == corrected
+    expect send("again", "HAVE tan wool 1x1") == "OK piece 3"
+    expect send("again", "HELP").contains("RESIZE number WxL")
+  })
+}
+
+test "a corrected need keeps its place in line" {
+  with_server(() => {
+    join_and_send("ann", ["HAVE red cotton 9x9", "NEED blue linen 30x30"])
+    join_and_send("cy", ["HAVE red cotton 9x9", "NEED blue linen 9x9"])
+    expect send("ann", "RESIZE 2 10x10") == "OK"
+    join_and_send("bo", ["HAVE blue linen 12x12", "NEED red cotton 9x9"])
+    expect shown(1) == [
+      "ann hands bo red cotton 9x9 (piece 1 for need 6)",
+      "bo hands ann blue linen 12x12 (piece 5 for need 2)",
+    ]
+    expect send("cy", "RINGS") == "OK"
+  })
+}
+
+test "a corrected piece is matched with nothing more sent, and its leftovers can be corrected" {
+  with_server(() => {
+    list_reds(["4x36 cut"])
+    wait(5s)
+    expect send("ann", "RINGS") == "OK"
+    expect send("ann", "RESIZE 1 44x36") == "OK"
+    expect listen("bo") == """
+      * ring 1: proposed, so AGREE 1 or REJECT 1
+      * ring 1: ann hands bo red cotton 10x10 (cut from piece 1 for need 4)
+      * ring 1: ann keeps red cotton 44x26 and 34x10
+      * ring 1: bo hands ann blue linen 9x9 (piece 3 for need 2)
+      """
+
+    for name in ["ann", "bo"] { expect send(name, "AGREE 1") == "OK" }
+    expect send("ann", "RESIZE 6 33.5x10") == "OK"
+    expect send("ann", "LIST")
+      == "- piece 5: red cotton 44x26 cut\n- piece 6: red cotton 33.5x10 cut\nOK"
+    expect send("ann", "RESIZE 1 44x36") == Refusal.missing.line()
+  })
+}
+
+test "a piece isn't offered at the size that it used to have" {
+  with_server(() => {
+    join_and_send("ann", ["HAVE red cotton 18x22", "NEED blue linen 9x9", "RESIZE 1 9x22"])
+    join_and_send("bo", ["HAVE blue linen 9x9", "NEED red cotton 10x10"])
+    wait(5s)
+    expect send("ann", "RINGS") == "OK"
+  })
+}
+
+test "a full list can be corrected" {
+  with_server(() => {
+    join_and_send("ann", List.filled_by(100, i => "{["HAVE", "NEED"][i / 50]} red cotton 9x9"))
+    expect send_all("ann", ["RESIZE 1 5x5", "RESIZE 100 5x5"]) == ["OK", "OK"]
+  })
+}
+
+test "a correction is refused for its words, then its size, then its number, and changes nothing" {
+  with_server(() => {
+    join_and_send("ann", ["HAVE red cotton 18x22"])
+    join("bo")
+    for rest in ["", "1", "one 5x5", "1 5x5 cut", "one big", "9 big cut"] {
+      expect send("ann", "RESIZE {rest}") == Refusal.usage.line()
+    }
+
+    for rest in ["1 0x5", "1 100001x5", "1 5x5.0001", "9 big"] {
+      expect send("ann", "RESIZE {rest}") == Refusal.size.line()
+    }
+
+    for (name, rest) in [("ann", "9 5x5"), ("bo", "1 5x5"), ("bo", "1 18x22")] {
+      expect send(name, "RESIZE {rest}") == Refusal.missing.line()
+    }
+
+    expect send("ann", "LIST") == "- piece 1: red cotton 18x22\nOK"
+  })
+}
+
+test "a listing in an open ring keeps its size until the ring is rejected" {
+  with_server(() => {
+    list_reds(["44x36 cut"])
+    expect send("bo", "AGREE 1") == "OK"
+    for rest in ["1 5x5", "1 43x35", "1 45x37", "2 8x8", "2 10x10"] {
+      expect send("ann", "RESIZE {rest}") == Refusal.held.line()
+      expect send("bo", "RESIZE {rest}") == Refusal.missing.line()
+    }
+
+    expect send_all("ann", ["RESIZE 1 44x36", "RESIZE 2 9.0x9"]) == ["OK", "OK"]
+    expect send("ann", "LIST") == uncut_list
+
+    // The corrected piece would give Bo the same 10x10, so only his own correction brings a ring.
+    expect send_all("ann", ["REJECT 1", "RESIZE 1 43x35"]) == ["OK", "OK"]
+    wait(5s)
+    expect send("ann", "RINGS") == "- ring 1 (ann, bo): rejected by ann\nOK"
+    expect send("bo", "RESIZE 4 9x9") == "OK"
+    wait(2s)
+    expect shown(1)[1] == "ann keeps red cotton 44x26 and 34x10"
+    expect shown(2)[1] == "ann keeps red cotton 43x26 and 34x9"
+  })
+}
+
+test "when a correction comes as its ring opens, exactly one of them happens" {
+  with_server(() => {
+    join_and_send("ann", ["HAVE red cotton 18x22", "NEED blue linen 9x9"])
+    join_and_send("bo", ["HAVE blue linen 9x9"])
+    (_, reply) = simulate(
+      only: [],
+      () => tasks.all(
+        () => send("bo", "NEED red cotton 10x10"),
+        () => {
+          wait(Duration.from_ms(990 + Sim.below(30)))
+          send("ann", "RESIZE 1 9x22")
+        },
+      ),
+    )
+    wait(5s)
+    seen = (reply, send("ann", "LIST").contains("9x22"), send("ann", "RINGS"))
+    expect seen == ("OK", true, "OK")
+      or seen == (Refusal.held.line(), false, "- ring 1 (ann, bo): waiting for ann, bo\nOK")
+  })
+}
+
+test "whatever fails, a listing has its old size or its new one, and a confirmed one is kept" {
+  with_server(() => {
+    join_and_send("ann", ["NEED blue linen 24x12 turn"])
+    reply = simulate(() => send("ann", "RESIZE 1 20x12"))
+
+    wait(10s)
+    _ = log_in("reader", "ann")
+    listed = send("reader", "LIST")
+    expect listed == "- need 1: blue linen 20x12 turn\nOK"
+      or (listed == "- need 1: blue linen 24x12 turn\nOK" and reply != "OK")
   })
 }

@@ -18,6 +18,7 @@ pub type Request =
 pub type Change =
   | have(Fabric, Cut, may_cut: Bool)
   | need(Fabric, Cut, may_turn: Bool)
+  | resize(ListingId, Cut)
   | drop(ListingId)
   | agree(RingId)
   | reject(RingId)
@@ -32,6 +33,8 @@ pub const help = """
   -                                  you hand over what she needs and keep the rest
   - NEED color material WxL [turn]   ask for at least that size; with "turn", sideways will do
   - LIST                             see your pieces and needs
+  - RESIZE number WxL                correct the size of one that isn't in an open ring;
+  -                                  it keeps its number and its place in line
   - DROP number                      take one off your list
   - RINGS                            see your open rings and your latest closed ones
   - SHOW ring                        see who would hand what to whom, and what's been said
@@ -63,6 +66,10 @@ pub fn parse(line: [u8]) -> Request {
       :change(:need(cloth, size, may_turn))
     }
     "LIST" => if rest.is_empty() { :query(:list) } else { fail Refusal.usage }
+    "RESIZE" => {
+      [number, size] = rest.words().list() else fail Refusal.usage
+      :change(:resize(parse_number(number), parse_size(size)))
+    }
     "DROP" => :change(:drop(parse_number(rest)))
     "RINGS" => if rest.is_empty() { :query(:rings) } else { fail Refusal.usage }
     "SHOW" => :query(:show(parse_number(rest)))
@@ -149,6 +156,7 @@ test "a piece, a need or an answer is read as it was typed" (
   expect parse("HAVE {item} cut") == :change(:have(cloth, cut, true))
   expect parse("NEED {item} {if may_turn { "turn" } else { "" }}")
     == :change(:need(cloth, cut, may_turn))
+  expect parse("RESIZE {number}  {cut.text()}") == :change(:resize(number, cut))
   expect parse("DROP {number}") == :change(:drop(number))
   expect parse("AGREE {number}") == :change(:agree(number))
   expect parse("REJECT {number}") == :change(:reject(number))

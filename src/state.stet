@@ -3,7 +3,7 @@ part state_rules
 
 import server/saved_state
 import server/store
-import ./fabric { ListingId, Need, Piece }
+import ./fabric { Cut, ListingId, Need, Piece }
 import ./refusal { Refusal }
 import ./ring { Handover, Ring, RingId }
 import ./rooms { Rooms }
@@ -112,6 +112,29 @@ pub fn Item.owner(self) -> Name {
   }
 }
 
+fn Item.resized(self, size: Cut) -> Item {
+  match self {
+    :piece(piece) => :piece(Piece { ..piece, cut: size })
+    :need(need) => :need(Need { ..need, smallest: size })
+  }
+}
+
+pub spec fn Item.has_size(self, size: Cut) -> Bool {
+  match self {
+    :piece(piece) => piece.cut == size
+    :need(need) => need.smallest == size
+  }
+}
+
+// This checks `resized`, so it mustn't call that.
+pub fn Item.is_same_but_for_size(self, other: Item) -> Bool {
+  match (self, other) {
+    (:piece(a), :piece(b)) => a.owner == b.owner and a.fabric == b.fabric and a.may_cut == b.may_cut
+    (:need(a), :need(b)) => a.owner == b.owner and a.fabric == b.fabric and a.may_turn == b.may_turn
+    else => false
+  }
+}
+
 pub fn State.listings_of(self, member: Name) -> List<(ListingId, Listing)> {
   // It has exactly her listings, oldest first.
   claim every (id, listing) in result { @her_listing(member, id) == listing }
@@ -144,6 +167,19 @@ fn State.put_in_line(edit self, item: Item) -> ignorable ListingId {
   id
 }
 
+// An open ring's members agree to its sizes, and its cuts are worked out from them. So a listing
+// that it holds can't be given another.
+pub fn State.resize_listing(edit self, member: Name, id: ListingId, size: Cut) {
+  claim if succeeds and (old self).is_valid() { @is_valid() }
+
+  listing = @listings.get(id) else fail Refusal.missing
+  if listing.item.owner() != member { fail Refusal.missing }
+  item = listing.item.resized(size)
+  if listing.ring is not none and item != listing.item { fail Refusal.held }
+  @listings.put(id, Listing { ..listing, item })
+  @advance(:market_changes)
+}
+
 pub fn State.drop_listing(edit self, member: Name, id: ListingId) {
   claim if succeeds and (old self).is_valid() { @is_valid() }
   claim succeeds
@@ -157,7 +193,8 @@ pub fn State.drop_listing(edit self, member: Name, id: ListingId) {
   @advance(:market_changes)
 }
 
-// Whether no listing has been added or removed since `before`, though rings may now hold others.
+// Whether no listing has been added, resized or removed since `before`, though rings may now hold
+// others.
 pub spec fn State.has_same_items(self, before: State) -> Bool {
   every id: ListingId { @listings.row(id)?.item == before.listings.row(id)?.item }
 }

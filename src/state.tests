@@ -170,10 +170,28 @@ test "a change that the matcher has to hear of can't leave the market's version 
   expect broken_rule(state => state.counters.put(Counter.market_changes.name, 0)) == rule
 }
 
+const listing_rule =
+  "a listing starts at the back of the line, and only a free one's size is ever reworded"
+
 test "a listing can't be reworded, given to someone else, or put in an earlier place in line" {
-  rule = "a listing starts at the back of the line, and is never reworded"
-  item = each(Item.need(need("bo", "red", "1x1")), :need(need("di", "red")))
-  expect broken_rule(state => state.listings.put(each(0, 4), Listing { item })) == rule
+  (id, item) = each(
+    (4, Item.need(need("bo", "tan"))),
+    (4, :need(need("bo", "red", may_turn: true))),
+    (4, :need(need("di", "red"))),
+    (4, :piece(piece("bo", "red"))),
+    (3, :piece(piece("bo", "tan"))),
+    (3, :piece(piece("bo", "blue", may_cut: true))),
+    (3, :piece(piece("di", "blue"))),
+  )
+  expect broken_rule(state => state.listings.put(each(0, id), Listing { item })) == listing_rule
+}
+
+test "a listing's size can change, but not while a ring holds it" {
+  free = Listing { item: :need(need("bo", "red", "1x1")) }
+  held = Listing { item: :need(need("cy", "red", "1x1")), ring: 2 }
+  expect broken_rule(state => state.resize_listing("bo", 4, Cut { width: 1, length: 1 })) is none
+  expect broken_rule(state => state.listings.put(0, free)) == listing_rule
+  expect broken_rule(state => state.listings.put(6, held)) == listing_rule
 }
 
 test "a post can't be sent to an outsider, or made in an outsider's name" {

@@ -37,11 +37,13 @@ pub State is saved_state.Stored {
 
     listings_are_fixed = after.listings.all_changes(before.listings, (id, was, now) => {
       later = now else return true
-      if was is some(earlier) { later.item == earlier.item } else { id > before.count(:listings) }
+      earlier = was else return id > before.count(:listings)
+      is_free = earlier.ring is none and later.ring is none
+      later.item == earlier.item or (is_free and later.item.is_same_but_for_size(earlier.item))
     })
 
     kept_listings_fixed = tx.keeps_rule(
-      "a listing starts at the back of the line, and is never reworded",
+      "a listing starts at the back of the line, and only a free one's size is ever reworded",
       listings_are_fixed,
     )
     proved require kept_listings_fixed

@@ -1,6 +1,6 @@
 #!/usr/bin/env python3
-# Runs the built server: a swap is printed, it and its leftovers survive a kill, and SIGTERM stops
-# the server.
+# Runs the built server: a swap is printed, it, its leftovers and a correction survive a kill, and
+# SIGTERM stops the server.
 import os
 import socket
 import subprocess
@@ -75,6 +75,9 @@ try:
         "ring 2: ann keeps red cotton 100000x99990 and 99999.999x10\n",
         "ring 2: bo hands ann blue linen 9x9 (piece 9 for need 8)\n",
     ]
+    ann.send("NEED tan wool 1x1 turn", "RESIZE 13 100000x100000")
+    ann.wait_for("OK need 13")
+    ann.wait_for("OK")
 
     server.kill()
     server.wait()
@@ -83,5 +86,6 @@ try:
     ann.send("LIST")
     ann.wait_for("- piece 11: red cotton 100000x99990 cut")
     ann.wait_for("- piece 12: red cotton 99999.999x10 cut")
+    ann.wait_for("- need 13: tan wool 100000x100000 turn")
 finally:
     server.kill()

@@ -171,7 +171,51 @@ test "a member who keeps rejecting the twins of her proposals delays nobody for 
   expect rings_of("dee").size == 5
 }
 
-// ## Any drops, in any market
+// ## Corrections during a search
+
+test "corrections that still fit cost her no turn, and her ring has the new sizes" {
+  list_rivals_for_red(reds: 0)
+  run_searches(3, search => if rings_of("ann").is_empty() {
+    send("ann", "RESIZE 1 9x{9 + search}")
+    send("ann", "RESIZE 4 9x{9 - search}")
+  })
+
+  expect rings_of("ann") == ["ann 1, bo 2"]
+  expect rings_of("cy") == []
+  handovers = database.state().ring_for("ann", 1).handovers
+  expect (handovers[0].piece.cut.text(), handovers[1].need.smallest.text()) == ("9x10", "9x8")
+}
+
+test "a member who keeps making her chosen piece too small is left out, and nobody else is" {
+  list_rivals_for_red(reds: 2)
+  list("HAVE", "eve pink, fay teal")
+  list("NEED", "eve teal, fay pink")
+  ann_corrects_too = each(false, true)
+  run_searches(3, search => {
+    send("dee", "RESIZE {5 - search % 2} 1x1")
+    send("dee", "RESIZE {4 + search % 2} 9x9")
+    if ann_corrects_too { send("ann", "RESIZE 6 9x{9 - search}") }
+  })
+
+  expect rings_of("ann") == ["ann 1, bo 2"]
+  expect rings_of("eve") == ["eve 11, fay 12"]
+}
+
+test "a correction can't bring back a rejected ring, or have its rejecter left out" {
+  list("HAVE", "ann blue, dee red")
+  list("NEED", "ann red, dee blue")
+  run_searches(1, _ => {})
+  send("ann", "REJECT 1")
+  for _ in 0..2 { send("dee", "HAVE red cotton 10x10") }
+  list("HAVE", "bo red, cy green")
+  list("NEED", "bo green, bo blue, cy red")
+
+  // These are searches 2 to 4, and the first two choose Dee's pieces 5 and 6.
+  run_searches(3, search => if search <= 3 { send("dee", "RESIZE {3 + search} 9x9") })
+  expect rings_of("ann") == ["ann 1, dee 2", "ann 1, bo 7"]
+}
+
+// ## Any drops or corrections, in any market
 
 const quilters: List<Name> = ["ann", "bo", "cy", "dee", "eve", "fay", "gil"]
 
@@ -180,8 +224,9 @@ fn list_at_random(edit rng: random.Rng, member: Name) {
   list(["HAVE", "NEED"][rng.below(2)], "{member} {color}")
 }
 
-// The droppers mostly drop something from each ring that's being found for them, and may list more.
-fn spoil_at_random(edit rng: random.Rng, droppers: [Name]) {
+// The droppers mostly drop or resize something from each ring that's being found for them, and may
+// list more.
+fn spoil_at_random(edit rng: random.Rng, droppers: [Name], may_resize: Bool) {
   for handover in propose(database.state().market()).flat_map(ring => ring.handovers) {
     (owner, id) = if rng.below(2) == 0 {
       (handover.piece.owner, handover.piece_id)
@@ -190,7 +235,8 @@ fn spoil_at_random(edit rng: random.Rng, droppers: [Name]) {
     }
 
     if not droppers.has(owner) { continue }
-    send(owner, "DROP {id}")
+    resizes = may_resize and rng.below(4) > 0
+    send(owner, if resizes { "RESIZE {id} 9x{8 + rng.below(3)}" } else { "DROP {id}" })
     if rng.below(2) == 0 { list_at_random(edit rng, owner) }
   }
 }
@@ -201,7 +247,7 @@ fn oldest_need(ring: Ring) -> Int {
 
 type DropperCount = Int where 1 <= it <= 3
 
-fn check_turns_are_kept(seed: u64, dropper_count: DropperCount) {
+fn check_turns_are_kept(seed: u64, dropper_count: DropperCount, may_resize: Bool) {
   var rng = random.new(seed)
   for _ in 0..50 { list_at_random(edit rng, quilters[rng.below(quilters.size)]) }
 
@@ -212,7 +258,7 @@ fn check_turns_are_kept(seed: u64, dropper_count: DropperCount) {
 
   run_searches(2 * dropper_count + 1, search => {
     var dice = random.new(seed +% u64(search))
-    spoil_at_random(edit dice, droppers)
+    spoil_at_random(edit dice, droppers, may_resize)
   })
 
   // `others` is what the rest of the guild still had free as each ring was opened.
@@ -231,10 +277,11 @@ fn check_turns_are_kept(seed: u64, dropper_count: DropperCount) {
 test "a need that can have a ring without the droppers soon gets one, ahead of every newer need" (
   seed: u64,
   dropper_count: DropperCount,
+  may_resize: Bool,
 ) {
-  check_turns_are_kept(seed, dropper_count)
+  check_turns_are_kept(seed, dropper_count, may_resize)
 }
 
 test "turns are kept in a market where one dropper's rings come ahead of others" {
-  check_turns_are_kept(5, 1)
+  check_turns_are_kept(5, 1, each(false, true))
 }

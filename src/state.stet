@@ -371,8 +371,29 @@ fn State.rejecters_of(self, proposed: Ring) -> List<Name> {
     })
 }
 
-// Returns whoever has put a proposal out of date, by dropping one of its listings or by rejecting a
-// ring just like it.
+// Brings a proposal up to date with sizes that were corrected during its search, so that those cost
+// nobody her turn. It leaves out any that would rule the ring out, for `spoilers_of` to find.
+pub fn State.with_corrections(self, proposed: Ring) -> Ring {
+  handovers = proposed.handovers.map(handover => @corrected(handover))
+  corrected = Ring.of(handovers) else panic("a listing keeps its owner")
+  if not corrected.repeats(proposed) and @was_rejected(corrected) { proposed } else { corrected }
+}
+
+fn State.corrected(self, handover: Handover) -> Handover {
+  var piece = handover.piece, need = handover.need
+  if @listings.get(handover.piece_id)?.item is some(:piece(now)) { piece = now }
+  if @listings.get(handover.need_id)?.item is some(:need(now)) { need = now }
+
+  if need.accepts(piece) { return Handover { ..handover, piece, need } }
+
+  // One member's correction mustn't be blamed for the other's.
+  if need.accepts(handover.piece) { return Handover { ..handover, need } }
+  if handover.need.accepts(piece) { return Handover { ..handover, piece } }
+  handover
+}
+
+// Returns whoever has put a proposal out of date, by dropping or resizing one of its listings or by
+// rejecting a ring just like it.
 pub fn State.spoilers_of(self, proposed: Ring) -> List<Name> {
   claim result.is_empty() == @can_open(proposed)
   claim every member in result { @has_spoiled(member, proposed) }
@@ -401,8 +422,8 @@ pub spec fn State.has_spoiled(self, member: Name, proposed: Ring) -> Bool {
   has_withdrawn or @is_rejecter(member, proposed)
 }
 
-// Opens a ring and holds its listings. Returns none if one of them has been taken or dropped, or if
-// the ring has been rejected before.
+// Opens a ring and holds its listings. Returns none if one of them has been taken, resized or
+// dropped, or if the ring has been rejected before.
 pub fn State.open_ring(edit self, proposed: Ring) -> RingId? {
   require proposed.status is :open and proposed.agreed.is_empty()
 

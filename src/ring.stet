@@ -91,6 +91,14 @@ pub spec fn Ring.has_listing(self, id: ListingId) -> Bool {
   any handover in @handovers { handover.piece_id == id or handover.need_id == id }
 }
 
+// Whether the same pieces go to the same needs, going only by their numbers.
+pub spec fn Ring.has_same_numbers(self, other: Ring) -> Bool {
+  @handovers.size == other.handovers.size and every i in 0..@handovers.size {
+    @handovers[i].piece_id == other.handovers[i].piece_id
+      and @handovers[i].need_id == other.handovers[i].need_id
+  }
+}
+
 // Whether the same people would hand over the same fabric, wherever each ring is read from.
 pub fn Ring.repeats(self, earlier: Ring) -> Bool {
   claim result

@@ -374,8 +374,23 @@ fn State.rejecters_of(self, proposed: Ring) -> List<Name> {
 // Brings a proposal up to date with sizes that were corrected during its search, so that those cost
 // nobody her turn. It leaves out any that would rule the ring out, for `spoilers_of` to find.
 pub fn State.with_corrections(self, proposed: Ring) -> Ring {
+  claim result.has_same_numbers(proposed)
+
+  // If those listings can make that ring at the sizes that they now have, that's the result.
+  claim every possible: Ring {
+    if possible.has_same_numbers(proposed) and @can_open(possible) {
+      result.handovers == possible.handovers
+    }
+  }
+
   handovers = proposed.handovers.map(handover => @corrected(handover))
   corrected = Ring.of(handovers) else panic("a listing keeps its owner")
+  prove every possible: Ring {
+    if possible.has_same_numbers(proposed) and @are_free(possible.handovers) {
+      corrected.handovers == possible.handovers
+    }
+  }
+
   if not corrected.repeats(proposed) and @was_rejected(corrected) { proposed } else { corrected }
 }
 

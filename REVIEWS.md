@@ -38,3 +38,33 @@ Each of these was seen, and follows the rules as they're written.
 - The edges of sizes, numbers, messages, passwords, lines and pace, a line cut off by a hang-up, and a stranger's or an outsider's commands.
 - Repeated agreements and a correction at once, on a full list. Kills while 20 members were correcting, which lost nothing that was confirmed. Data from the build before `RESIZE`.
 - A second server on the folder, a linked folder, one replaced while in use, and each file cut short, damaged or removed. Only a journal that was cut short after a kill lost changes, and that's logged.
+
+## 2027-01-08, at 5f0460b
+This looked where the review above didn't: memory limits, a failing disk, logins, news and absent members. It found one more bug, seen in the built server. The code is the same, so the two above still stand.
+
+### 3. Rejections can stop all matching while every change still gets `OK`
+**Input.** Start with `STET_MEMORY=112M`, the least that README.md allows. Make 20 groups of four, with names, colors and materials of 32 bytes, and a material for each group. Each member lists 50 pieces of her own color, from `10x9` to `59x9`, and 25 needs for a `5x5` of the next member's. One member of each group rejects every ring, as her pace allows, until no more come. That took 550 rejections each, in about two minutes. Then Ann sends `HAVE a a 1x1` and `NEED b b 1x1`, and Bo sends the reverse.
+
+**Right answer.** Ann and Bo get their ring, since "No member can keep the others from being matched" (rule 9). README.md does say that searches borrow memory, and to allow more for rings. But it says that a full server refuses changes, and nowhere that matching stops. The data took only 42 MB, half of where refusals begin.
+
+**What it did.** All four listings got `OK`, and no ring came in the five minutes that I waited. Members were told nothing. Once a second, the log said `a round of matching failed, and will be tried again: "the work ran out of memory"`. After a restart with the same limit, their ring opened in about a second. Seen twice.
+
+**Other inputs with the same result.**
+- With `STET_MEMORY=256M`, 200 such groups and short words, it stopped after about 45,000 rejections, with under 80 MB of data. Seen three times.
+- With 112 MB and one group, with 40 needs each, one member's 13,720 rejections did it. After 13,840, a restart no longer helped, though `STET_MEMORY=1G` did. That's seven days of her allowance. I restarted the server whenever she was slowed, in place of waiting.
+
+### For the owner to decide
+Each of these was seen, and follows the rules as they're written.
+- **A member who never comes back can keep two others apart.** Dee lists ten sizes of red and a need for blue, and leaves. Bo then lists a red and a need for blue, and Ann ten sizes of blue and a need for red. Ann had to reject 100 rings with Dee before she got one with Bo. Nobody else can take Dee's listings off.
+- **Someone at her address can keep a member from logging in,** and behind a tunnel that's everyone. With five wrong passwords a second at her name, her right one got `ERR busy` 19 times in 21. Another member got in.
+- **Refused joins use up the address's hour.** After 50 tries with a short password, a newcomer's good `JOIN` got `ERR slow`.
+- **`JOIN Mary Ann flying geese` joins as `mary`,** and `Ann` becomes part of her password, which she can't change. A password that's the same as the name is accepted too.
+- **News that she never read can count as told.** A client that had stopped reading sent a blank line after a message came, and hung up. Her next login had no news of it.
+- **Some ordinary text is refused:** `9×9`, a sixteenth as in `2.0625x9`, a tab after the command, and a Hebrew message with a right-to-left mark. Telnet's option bytes or a byte order mark ahead of `LOGIN` get `ERR unknown`, and the connection is closed.
+
+### Tried without finding a fault
+- A full guild in 256 MB, with the longest names and words: 15,067 rings, all agreed, then a kill and 1,000 logins at once. With short words, a full guild still matched after 43,200 rejections.
+- Writes that fail, by a limit on file size, during a last `AGREE`, a `JOIN` and a ring's opening. Nothing was half saved, and it recovered without a restart.
+- A stop partway through opening 5,000 rings of four, and then five more stops and kills. All 400 members heard of exactly their own rings. A backlog of 10,000 messages came whole, with no repeats.
+- One member with 2,000 connections that never read their `SHOW`, or 300 that flood blank lines. Others still logged in, and got a ring in a second.
+- News after 16 silent minutes, half a `DROP` left for five, commands piped in and half closed, an HTTP request, and passwords with colons, control characters, accents or 990 bytes.

@@ -1238,3 +1238,29 @@ test "whatever fails, a listing has its old size or its new one, and a confirmed
       or (listed == "- need 1: blue linen 24x12 turn\nOK" and reply != "OK")
   })
 }
+
+test "a size with a sign or an exponent is refused, and changes nothing" {
+  with_server(() => {
+    join_and_send("ann", ["HAVE red cotton 18x22"])
+    saved = stored_rows()
+    for line in [
+      "HAVE red cotton 1e2x5",
+      "NEED red cotton 5x1e-2",
+      "HAVE red cotton +5x5",
+      "RESIZE 1 1E2x5",
+    ] {
+      expect send("ann", line) == Refusal.size.line()
+    }
+
+    expect stored_rows() == saved
+    for (typed, size) in [
+      (".5x5", "0.5x5"),
+      ("09x9", "9x9"),
+      ("9X9", "9x9"),
+      ("2.5000x9", "2.5x9"),
+    ] {
+      expect send("ann", "RESIZE 1 {typed}") == "OK"
+      expect send("ann", "LIST") == "- piece 1: red cotton {size}\nOK"
+    }
+  })
+}

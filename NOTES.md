@@ -32,7 +32,7 @@
 - A member spoils a search if, while it runs, she drops a listing that it chose, corrects one so that it no longer fits, or rejects a ring just like one that it chose. If corrections turn a chosen ring into a rejected one, everyone who made them has spoiled it. The rings ahead of hers are opened, and the search is run again for the rest.
 - After one spoiled search, her other listings still count. After a second, she's left out until no ring is waiting to be opened, so a newer need may get what she wanted. Her needs keep their places, and she's then matched again without sending anything.
 - A color or a material is one word of up to 32 bytes, such as `sky-blue`. It may be in any script. Words match only if they're spelled alike, apart from capitals, so `navy` isn't `blue`, and `WEISS` isn't `weiß`.
-- A size has up to three decimal places, and is at most 100,000 inches each way.
+- Each side of a size is digits with at most one decimal point, so a sign or an exponent gets `ERR size`. A size has up to three decimal places, and is at most 100,000 inches each way.
 - If several of a member's pieces would do, the smallest in area as listed is offered, or the oldest on a tie. One that would repeat a rejected ring won't do. Each giver's need and piece are settled before the next giver's.
 - A piece goes whole unless it's marked `cut`. Then the need is laid in a corner, upright if it fits so, and the end and then the side are cut off, each only if it's 2 inches or more.
 - The 2 inches apply only across the cut, so a 1-inch strip can leave a side of 43x1.

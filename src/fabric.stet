@@ -52,7 +52,11 @@ pub fn parse_cut(text: Str) -> Cut? {
   Cut { width: try parse_length(width), length: try parse_length(try length) }
 }
 
-fn parse_length(text: Str) -> Length? { Length.of(try Inches.read(text)) }
+fn parse_length(text: Str) -> Length? {
+  // `read` would also take a sign or an exponent.
+  if not text.bytes.all(byte => byte.is_digit() or byte == '.') { return none }
+  Length.of(try Inches.read(text))
+}
 
 fn length_text(length: Inches) -> Text { length.text().without_trailing_zeros() }
 

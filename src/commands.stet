@@ -54,9 +54,7 @@ pub fn apply(edit state: State, member: Name, change: Change) -> Outcome {
           }
       }
     }
-    :resize(id, size) => succeeds
-      == ((old state).her_listing(member, id) is some(was)
-        and (was.ring is none or was.item.has_size(size)))
+    :resize(id, _) => succeeds == ((old state).her_listing(member, id) is not none)
     :drop(id) => succeeds
       == ((old state).listing_at(id) is some(was)
         and was.item.owner() == member

@@ -1,6 +1,6 @@
 import random
 import ./matcher
-import ./ring { Ring }
+import ./ring { Handover, Ring }
 import ./search
 
 const names: List<Name> = ["ann", "bo", "cy", "di", "em"]
@@ -71,4 +71,57 @@ test "whatever members do, every proposal opens, none was rejected, and no cloth
   }
 
   expect swaps > 30 and cuts > 30 and rejections > 30
+}
+
+// Whether these listings would still make this ring, at the sizes that they now have.
+fn is_still_possible(ring: Ring, state: State) -> Bool {
+  items = Map.of(names.flat_map(name => state.listings_of(name)), ((id, it)) => (id, it.item))
+  now = Ring.of(ring.handovers.filter_map(handover => {
+    :piece(piece) = try items.get(handover.piece_id) else return none
+    :need(need) = try items.get(handover.need_id) else return none
+    Handover { ..handover, piece, need }
+  })) else return false
+
+  names
+    .flat_map(name => state.rings_of(name, 1_000))
+    .all(((_, earlier)) => earlier.status is not :rejected(_) or as_told(earlier) != as_told(now))
+}
+
+fn oldest_need(ring: Ring) -> Int {
+  ring.handovers.map(handover => handover.need_id).min() else panic("a ring has handovers")
+}
+
+test "any held listing can be corrected, and a ring that's still possible keeps its turn" {
+  var kept = 0
+  for seed in 0..30 {
+    var rng = random.new(u64(seed)), state = State.new()
+    for _ in 0..150 {
+      member = names[rng.below(names.size)]
+      :change(change) =
+        protocol.parse(random_line(edit rng, state, member)) else panic("it's a change")
+      holder = if change is :resize(id, _) {
+        state.listings_of(member).first_where(row => row.0 == id)?.1.ring
+      } else {
+        none
+      }
+
+      var draft = copy state
+      _ = apply(edit draft, member, change) catch _ {
+        expect holder is none
+        continue
+      }
+
+      state = draft
+      proposals = matcher.propose(state.market())
+      _ = matcher.open_rings(edit state, proposals)
+      ring = state.ring_for(member, holder else continue)
+      expect ring.status is not :rejected(_)
+      if ring.status is :open or not is_still_possible(ring, state) { continue }
+
+      expect proposals.first() is some(first) and oldest_need(first) <= oldest_need(ring)
+      kept += 1
+    }
+  }
+
+  expect kept > 30
 }

@@ -1,14 +1,14 @@
 # Notes
 
 ## Open questions
-- **Should a listing in an open ring be correctable?** The ticket doesn't say. A new size could leave an offer too small, change what others agreed to, or make leftovers of cloth that isn't there (rules 1, 4 and 11). So it gets `ERR held`, as `DROP` does, even where the ring would still work.
+- **Should a withdrawn ring that's still possible come back ahead of all others?** The ticket says that its listings are "matched as usual", and also that such a correction never lets a newer need take my turn. They're matched as usual, with my need in its old place. So an older need in my ring goes first, and may get a shorter ring with a newcomer in place of ours (rules 6 and 15).
 - **May a member whose corrections spoil two searches be left out, as a dropper is?** She is, since she could otherwise hold everyone up (rule 9). Her needs keep their places, but a newer need may get what she wanted in that round. A correction that leaves the ring possible spoils nothing.
 
 ## Rules that must always hold
 1. What I'm offered, whole or cut, is my color and material, and at least my size. It's turned sideways only if I allowed that.
 2. In a ring, I give exactly one piece of my own and get exactly one.
 3. A piece is in at most one open ring, and it's never swapped twice.
-4. A swap completes only when everyone in the ring has agreed, and nobody can agree for me.
+4. A swap completes only when everyone has agreed to that very ring, at those sizes, and nobody can agree for me. A withdrawn ring is never swapped.
 5. A rejected ring is never proposed again unchanged.
 6. Of the needs that could be in a ring, the one that has waited longest gets its ring first, as the lists stood when the search began.
 7. Only the people in a ring can see it, talk in it or answer it.
@@ -19,6 +19,7 @@
 12. My piece is cut only if I marked it `cut` and everyone agreed, and no leftover is listed twice.
 13. Correcting a size never costs me my place in line, and never changes the listing's fabric, its `cut` or its `turn`.
 14. Nobody else can correct my listing.
+15. A correction that leaves my ring possible never lets a newer need take my turn.
 
 ## Other rules
 - A ring is "unchanged" when the same people would hand the same people the same color, material and size, whether it's whole or cut from any piece. A 10x24 isn't a 24x10, since the grain differs. A rejection lasts forever.
@@ -38,9 +39,9 @@
 - The 2 inches apply only across the cut, so a 1-inch strip can leave a side of 43x1.
 - Leftovers are listed with the swap, marked `cut`, and numbered as the ring shows them. They use none of her minute or her day.
 - With room for only one of two leftovers, the larger in area is listed, or the end on a tie. The other gets no number and no news of its own, and the ring still shows that she keeps it.
-- A piece or a need that's in an open ring can't be dropped or given another size, though a `RESIZE` to the size that it has gets `OK`. A swap takes both off the lists.
+- A piece or a need that's in an open ring can't be dropped. A swap takes both off the lists.
 - If two identical rings are open, rejecting one leaves the other open.
-- A room stays open for talk after its swap, but not after a rejection.
+- A room stays open for talk after its swap, but not after a rejection or a withdrawal.
 - A member's latest 200 messages in each room are kept, of up to 500 bytes each. Rings and their other news are kept for good, and the daily limit is the only one on how they grow.
 - News counts as told once she has sent a line after it. A line that she had typed ahead doesn't count. If she just hangs up, she hears it again at her next login.
 - `RINGS` lists all of her open rings and her latest 50 of any kind. `SHOW` works for older ones too.

@@ -18,12 +18,11 @@ async def list_all(member, *lines):
     return [reply.split()[2] for reply in replies]
 
 
-async def correct_until_held(member, number):
+async def correct_until_offered(member, number, handovers):
     for length in itertools.count(1):
-        [reply] = await member.ask(f"RESIZE {number} 100000x{length}")
-        if reply.startswith("ERR held"):
+        if handovers:
             return
-        assert reply == "OK\n", reply
+        assert await member.ask(f"RESIZE {number} 100000x{length}") == ["OK\n"]
         await asyncio.sleep(0.25)
 
 
@@ -51,7 +50,7 @@ async def correct_during_searches(shape):
 
     for member in [ann, cy]:
         await list_all(member, "HAVE blue cotton 9x9")
-    await correct_until_held(ann, need)
+    await correct_until_offered(ann, need, handovers)
     waited = time.monotonic() - corrected
     await asyncio.sleep(0.5)
     assert {each[1:3] for each in handovers} == {("m0", "m1"), ("m1", "m0")}, handovers

@@ -20,9 +20,9 @@ pub fn apply(edit state: State, member: Name, change: Change) -> Outcome {
   claim if succeeds { answers_only_as(member, change, old state, state) }
   claim if succeeds { talks_only_as(member, change, old state, state) }
 
-  // Only the members of the ring that she names have any news of it.
+  // Only the members of the ring that she names or withdraws have any news of it.
   claim every other: Name {
-    if succeeds and not names_ring_of(change, old state, other) {
+    if succeeds and not touches_ring_of(change, old state, other) {
       state.rooms.inbox(other) == (old state).rooms.inbox(other)
     }
   }
@@ -66,7 +66,7 @@ pub fn apply(edit state: State, member: Name, change: Change) -> Outcome {
     :reject(id) =>
       succeeds == ((old state).her_ring(member, id) is some(was) and was.status is :open)
     :say(id, _) =>
-      succeeds == ((old state).her_ring(member, id) is some(was) and was.status is not :rejected(_))
+      succeeds == ((old state).her_ring(member, id) is some(was) and was.status is :open | :swapped)
   }
 
   match change {
@@ -91,13 +91,25 @@ pub fn apply(edit state: State, member: Name, change: Change) -> Outcome {
   Outcome {}
 }
 
-pub spec fn names_ring_of(change: Change, state: State, member: Name) -> Bool {
-  change is :agree(id) | :reject(id) | :say(id, _) and state.her_ring(member, id) is not none
+pub spec fn touches_ring_of(change: Change, state: State, member: Name) -> Bool {
+  (change is :agree(id) | :reject(id) | :say(id, _) and state.her_ring(member, id) is not none)
+    or (withdrawn_by(change, state) is some(holder) and state.her_ring(member, holder) is not none)
+}
+
+// The ring that holds a listing which this change gives another size.
+pub spec fn withdrawn_by(change: Change, state: State) -> RingId? {
+  if change is :resize(id, size)
+      and state.listing_at(id) is some(listing)
+      and not listing.item.has_size(size) {
+    listing.ring
+  } else {
+    none
+  }
 }
 
 // A new listing is hers, and is what she typed, unless it's left over from a swap that she
 // completes. An old one changes only if it's hers and she corrects or drops it, or if it's in the
-// ring that she answers.
+// ring that she answers or withdraws.
 pub spec fn lists_only_as(member: Name, change: Change, before: State, after: State) -> Bool {
   every id: ListingId {
     after.listing_at(id) == before.listing_at(id) or match (before.listing_at(id), change) {
@@ -109,11 +121,16 @@ pub spec fn lists_only_as(member: Name, change: Change, before: State, after: St
         and ring.status is :swapped
         and after.listing_at(id)?.item is some(:piece(leftover))
         and any handover in ring.handovers { handover.leaves(leftover) }
-      (some(listing), :resize(resized, _)) => id == resized
-        and listing.item.owner() == member
-        and after.listing_at(id) is some(now)
-        and now.item.is_same_but_for_size(listing.item)
-        and now.ring == listing.ring
+      (some(listing), :resize(resized, _)) => if id == resized {
+        listing.item.owner() == member
+          and after.listing_at(id) is some(Listing { item, ring: none })
+          and item != listing.item
+          and item.is_same_but_for_size(listing.item)
+      } else {
+        withdrawn_by(change, before) is some(ring_id)
+          and is_in_her_ring(before, member, ring_id, id)
+          and after.listing_at(id) == Listing { item: listing.item }
+      }
       (some(listing), :drop(dropped)) =>
         id == dropped and listing.item.owner() == member and after.listing_at(id) is none
       (some(_), :agree(ring_id)) =>
@@ -129,7 +146,8 @@ spec fn is_in_her_ring(state: State, member: Name, ring_id: RingId, id: ListingI
   state.her_ring(member, ring_id) is some(ring) and ring.has_listing(id)
 }
 
-// The ring that she answers gets her answer and no other, and every other ring is left alone.
+// The ring that she answers or withdraws gets her answer and no other, and every other ring is left
+// alone.
 pub spec fn answers_only_as(member: Name, change: Change, before: State, after: State) -> Bool {
   every id: RingId {
     if change == :agree(id) {
@@ -137,13 +155,13 @@ pub spec fn answers_only_as(member: Name, change: Change, before: State, after: 
         and after.ring_at(id) is some(now)
         and now.handovers == was.handovers
         and now.agreed == was.agreed + [member]
-        and now.status is not :rejected(_)
-    } else if change == :reject(id) {
+        and now.status is :open | :swapped
+    } else if change == :reject(id) or withdrawn_by(change, before) == id {
       before.ring_at(id) is some(was)
         and after.ring_at(id) is some(now)
         and now.handovers == was.handovers
         and now.agreed == was.agreed
-        and now.status == :rejected(member)
+        and now.status == if change is :reject(_) { :rejected(member) } else { :withdrawn(member) }
     } else {
       after.ring_at(id) == before.ring_at(id)
     }
@@ -158,6 +176,7 @@ pub spec fn talks_only_as(member: Name, change: Change, before: State, after: St
         :said(by, message) => by == member and change == :say(post.ring, message)
         :agreed(by) => by == member and change == :agree(post.ring)
         :rejected(by) => by == member and change == :reject(post.ring)
+        :withdrawn(by) => by == member and withdrawn_by(change, before) == post.ring
         :swapped => change == :agree(post.ring)
         :opened => false
       }

@@ -41,7 +41,7 @@ fn listed_area(state: State) -> Int {
 // A proposal that the State kept refusing would hold back every ring after it.
 test "whatever members do, every proposal opens, none was rejected, and no cloth is lost" {
   var swaps = 0, cuts = 0, rejections = 0
-  for seed in 0..30 {
+  for seed in 0..50 {
     var rng = random.new(u64(seed)), state = State.new(), rejected = Set<List<Text>>()
     for _ in 0..150 {
       member = names[rng.below(names.size)]

@@ -23,6 +23,7 @@ claim never uses talk.save except [talk.handle_connection]
 claim never uses commands.apply except [talk.save]
 claim never uses ring.Ring.agree except [commands.apply]
 claim never uses ring.Ring.reject except [commands.apply]
+claim never uses ring.Ring.withdraw except [commands.apply]
 claim never uses state.State.add_listing except [commands.apply]
 claim never uses state.State.resize_listing except [commands.apply]
 claim never uses state.State.drop_listing except [commands.apply]

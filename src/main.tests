@@ -826,6 +826,7 @@ test "an outsider can't tell what a ring hands over, how it was answered or what
     [("cy", "AGREE 2")],
     [("cy", "AGREE 2"), ("ann", "AGREE 2")],
     [("ann", "SAY 2 Not that one"), ("ann", "REJECT 2")],
+    [("cy", "AGREE 2"), ("ann", "RESIZE 5 4x4")],
     [("ann", flood), ("ann", flood), ("ann", flood)],
   ]
   seen = seen_by_outsiders("teal linen 7x8", each(secrets))
@@ -1182,17 +1183,23 @@ test "a correction is refused for its words, then its size, then its number, and
   })
 }
 
-test "a listing in an open ring keeps its size until the ring is rejected" {
+test "a correction that's refused, or is to the same size, withdraws nothing" {
   with_server(() => {
     list_reds(["44x36 cut"])
     expect send("bo", "AGREE 1") == "OK"
     for rest in ["1 5x5", "1 43x35", "1 45x37", "2 8x8", "2 10x10"] {
-      expect send("ann", "RESIZE {rest}") == Refusal.held.line()
       expect send("bo", "RESIZE {rest}") == Refusal.missing.line()
     }
 
+    expect send("ann", "RESIZE 1 0x35") == Refusal.size.line()
+    set_disk_fault(:full)
+    expect send("ann", "RESIZE 1 43x35") == Refusal.busy.line()
+    set_disk_fault(:ok)
+    wait(5s)
+
     expect send_all("ann", ["RESIZE 1 44x36", "RESIZE 2 9.0x9"]) == ["OK", "OK"]
     expect send("ann", "LIST") == uncut_list
+    expect send("ann", "RINGS") == "- ring 1 (ann, bo): waiting for ann\nOK"
 
     // The corrected piece would give Bo the same 10x10, so only his own correction brings a ring.
     expect send_all("ann", ["REJECT 1", "RESIZE 1 43x35"]) == ["OK", "OK"]
@@ -1205,7 +1212,7 @@ test "a listing in an open ring keeps its size until the ring is rejected" {
   })
 }
 
-test "when a correction comes as its ring opens, exactly one of them happens" {
+test "when a correction comes as its ring opens, the ring is withdrawn or never opened" {
   with_server(() => {
     join_and_send("ann", ["HAVE red cotton 18x22", "NEED blue linen 9x9"])
     join_and_send("bo", ["HAVE blue linen 9x9"])
@@ -1220,9 +1227,9 @@ test "when a correction comes as its ring opens, exactly one of them happens" {
       ),
     )
     wait(5s)
-    seen = (reply, send("ann", "LIST").contains("9x22"), send("ann", "RINGS"))
-    expect seen == ("OK", true, "OK")
-      or seen == (Refusal.held.line(), false, "- ring 1 (ann, bo): waiting for ann, bo\nOK")
+    expect reply == "OK"
+    expect send("ann", "LIST") == "- piece 1: red cotton 9x22\n- need 2: blue linen 9x9\nOK"
+    expect send("ann", "RINGS") is "OK" | "- ring 1 (ann, bo): withdrawn by ann\nOK"
   })
 }
 
@@ -1344,5 +1351,39 @@ test "a withdrawn ring comes back with the same handovers, but a rejected one do
     wait(5s)
     expect send("cy", "RINGS")
       == "- ring 2 (ann, cy): withdrawn by ann\n- ring 3 (ann, cy): rejected by cy\nOK"
+  })
+}
+
+test "when the last agreement and a correction come at once, exactly one counts" {
+  with_server(() => {
+    open_pair()
+    expect send("ann", "AGREE 1") == "OK"
+    replies = simulate(
+      only: [],
+      () => tasks.all(() => send("bo", "AGREE 1"), () => send("ann", "RESIZE 2 9x20")),
+    )
+    wait(2s)
+    seen = (replies, send("bo", "RINGS"))
+    expect seen == (("OK", Refusal.missing.line()), "- ring 1 (ann, bo): swapped\nOK")
+      or seen
+        == (
+          (Refusal.closed.line(), "OK"),
+          "- ring 1 (ann, bo): withdrawn by ann\n- ring 2 (ann, bo): waiting for ann, bo\nOK",
+        )
+  })
+}
+
+test "whatever fails, a correction is saved with its withdrawal or not at all" {
+  with_server(() => {
+    list_reds(["44x36 cut"])
+    reply = simulate(() => send("ann", "RESIZE 1 5x5"))
+
+    wait(10s)
+    _ = log_in("reader", "ann")
+    seen = (send("reader", "RINGS"), send("reader", "LIST"))
+    corrected = "- piece 1: red cotton 5x5 cut\n- need 2: blue linen 9x9\nOK"
+    was_saved = seen == ("- ring 1 (ann, bo): withdrawn by ann\nOK", corrected)
+    was_dropped = seen == ("- ring 1 (ann, bo): waiting for ann, bo\nOK", uncut_list)
+    expect was_saved or (was_dropped and reply != "OK")
   })
 }

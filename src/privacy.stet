@@ -77,7 +77,7 @@ pub fn changes_hide_other_rings(edit a: State, edit b: State, member: Name, chan
 pub fn others_leave_no_trace(edit state: State, member: Name, other: Name, change: Change) {
   proved require state.is_valid(),
     other != member,
-    not commands.names_ring_of(change, state, member)
+    not commands.touches_ring_of(change, state, member)
 
   claim if succeeds { look_alike(old state, state, member) }
 
@@ -177,7 +177,7 @@ proof fn conversations_agree(a: State, b: State, member: Name, id: RingId) {
 }
 
 proof fn rooms_untouched(before: State, after: State, member: Name, other: Name, change: Change) {
-  require not commands.names_ring_of(change, before, member)
+  require not commands.touches_ring_of(change, before, member)
   require commands.answers_only_as(other, change, before, after)
   require commands.talks_only_as(other, change, before, after)
 

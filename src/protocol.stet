@@ -33,8 +33,8 @@ pub const help = """
   -                                  you hand over what she needs and keep the rest
   - NEED color material WxL [turn]   ask for at least that size; with "turn", sideways will do
   - LIST                             see your pieces and needs
-  - RESIZE number WxL                correct the size of one that isn't in an open ring;
-  -                                  it keeps its number and its place in line
+  - RESIZE number WxL                correct a size, and keep your place in line; an open ring
+  -                                  that holds it is withdrawn, and may be proposed again
   - DROP number                      take one off your list
   - RINGS                            see your open rings and your latest closed ones
   - SHOW ring                        see who would hand what to whom, and what's been said

@@ -32,7 +32,10 @@ pub fn Handover.terms(self) -> Terms {
   Terms { giver: @piece.owner, receiver: @need.owner, fabric: @piece.fabric, cut: @parts().handed }
 }
 
-pub type Status = open | swapped | rejected(by: Name)
+pub type Status = open | swapped | rejected(by: Name) | withdrawn(by: Name)
+
+// Whether the ring has closed without a swap.
+pub fn Status.is_called_off(self) -> Bool { self is :rejected(_) | :withdrawn(_) }
 
 pub type Ring {
   pub readonly handovers: List<Handover>,
@@ -151,7 +154,7 @@ pub fn Ring.agree(edit self, member: Name) {
 
   // Nobody agrees for anyone else, and what she agrees to doesn't change.
   claim if succeeds {
-    @agreed == old @agreed + [member] and @status is not :rejected(_)
+    @agreed == old @agreed + [member] and @status is :open | :swapped
   }
 
   claim @handovers == old @handovers
@@ -170,4 +173,14 @@ pub fn Ring.reject(edit self, member: Name) {
 
   @check_can_answer(member)
   @status = :rejected(member)
+}
+
+// Closes a ring whose sizes a member has corrected. Unlike a rejected one, it may come back.
+pub fn Ring.withdraw(edit self, member: Name) {
+  claim succeeds == (old @status is :open and (old self).has_member(member))
+  claim if succeeds { @status == :withdrawn(member) }
+  claim @handovers == old @handovers and @agreed == old @agreed
+
+  @check_can_answer(member)
+  @status = :withdrawn(member)
 }

@@ -11,11 +11,17 @@ const messages_kept_per_member_and_room = 200
 
 pub type PostId = Int  // Posts are numbered from 1, across all rooms.
 
-pub type Event = opened | agreed(by: Name) | rejected(by: Name) | swapped | said(by: Name, Message)
+pub type Event =
+  | opened
+  | agreed(by: Name)
+  | rejected(by: Name)
+  | swapped
+  | said(by: Name, Message)
+  | withdrawn(by: Name)
 
 pub fn Event.author(self) -> Name? {
   match self {
-    :agreed(by) | :rejected(by) | :said(by, _) => by
+    :agreed(by) | :rejected(by) | :said(by, _) | :withdrawn(by) => by
     :opened | :swapped => none
   }
 }

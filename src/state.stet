@@ -167,16 +167,17 @@ fn State.put_in_line(edit self, item: Item) -> ignorable ListingId {
   id
 }
 
-// An open ring's members agree to its sizes, and its cuts are worked out from them. So a listing
-// that it holds can't be given another.
+// An open ring's members agree to its sizes, and its cuts are worked out from them. So giving
+// another size to a listing that it holds withdraws it.
 pub fn State.resize_listing(edit self, member: Name, id: ListingId, size: Cut) {
   claim if succeeds and (old self).is_valid() { @is_valid() }
 
   listing = @listings.get(id) else fail Refusal.missing
   if listing.item.owner() != member { fail Refusal.missing }
   item = listing.item.resized(size)
-  if listing.ring is not none and item != listing.item { fail Refusal.held }
-  @listings.put(id, Listing { ..listing, item })
+  if item == listing.item { return }
+  if listing.ring is some(holder) { @withdraw(member, holder) }
+  @listings.put(id, Listing { item })
   @advance(:market_changes)
 }
 
@@ -551,10 +552,23 @@ pub fn State.reject(edit self, member: Name, id: RingId) {
   @rooms.post(id, answered, :rejected(member))
 }
 
+fn State.withdraw(edit self, member: Name, id: RingId) {
+  claim if (old self).is_valid() { @is_valid() }
+
+  var holder = @rings.get(id) else panic("a listing's ring is saved")
+  holder.withdraw(member) catch _ {
+    panic("a listing is held only by an open ring of its owner's")
+  }
+
+  @rings.put(id, holder)
+  @set_holder(holder, none)
+  @rooms.post(id, holder, :withdrawn(member))
+}
+
 // A room stays open after its swap, so that its members can arrange to meet.
 pub fn State.say(edit self, member: Name, id: RingId, message: Message) {
   room = @ring_for(member, id)
-  if room.status is :rejected(_) { fail Refusal.closed }
+  if room.status.is_called_off() { fail Refusal.closed }
   @rooms.post(id, room, :said(member, message))
 }
 

@@ -191,7 +191,9 @@ test "a listing's size can change, but not while a ring holds it" {
   held = Listing { item: :need(need("cy", "red", "1x1")), ring: 2 }
   expect broken_rule(state => state.resize_listing("bo", 4, Cut { width: 1, length: 1 })) is none
   expect broken_rule(state => state.listings.put(0, free)) == listing_rule
-  expect broken_rule(state => state.listings.put(6, held)) == listing_rule
+  expect broken_rule(state => state.listings.put(6, each(held, Listing { item: held.item })))
+    == listing_rule
+  expect broken_rule(state => state.resize_listing("cy", 6, Cut { width: 1, length: 1 })) is none
 }
 
 test "a post can't be sent to an outsider, or made in an outsider's name" {

@@ -38,7 +38,11 @@ pub State is saved_state.Stored {
     listings_are_fixed = after.listings.all_changes(before.listings, (id, was, now) => {
       later = now else return true
       earlier = was else return id > before.count(:listings)
-      is_free = earlier.ring is none and later.ring is none
+      is_let_go = earlier.ring.map(holder => {
+        after.rings.get(holder)?.status == :withdrawn(earlier.item.owner())
+      })
+
+      is_free = is_let_go != false and later.ring is none
       later.item == earlier.item or (is_free and later.item.is_same_but_for_size(earlier.item))
     })
 
@@ -87,7 +91,7 @@ fn may_become(was: Ring?, now: Ring?) -> Bool {
 }
 
 fn is_one_answer(earlier: Ring, later: Ring) -> Bool {
-  if later.status is :rejected(member) {
+  if later.status is :rejected(member) | :withdrawn(member) {
     return earlier.has_member(member) and later.agreed == earlier.agreed
   }
 
@@ -121,13 +125,13 @@ pub spec fn State.is_valid(self) -> Bool {
     and @posts_match_rings()
 }
 
-// **One ring each.** Two rings share a piece only if one of them was rejected.
+// **One ring each.** Two rings share a piece only if one of them was rejected or withdrawn.
 spec fn State.no_piece_is_promised_twice(self) -> Bool {
   every a: RingId {
     every b: RingId {
       if a != b and @rings.row(a) is some(first) and @rings.row(b) is some(second) {
-        first.status is :rejected(_)
-          or second.status is :rejected(_)
+        first.status is :rejected(_) | :withdrawn(_)
+          or second.status is :rejected(_) | :withdrawn(_)
           or every x in first.handovers {
             every y in second.handovers { x.piece_id != y.piece_id }
           }

@@ -18,6 +18,7 @@ pub fn status_line(id: RingId, ring: Ring) -> Text {
     :open => "waiting for {members.filter(name => not ring.agreed.has(name)).join(", ")}"
     :swapped => "swapped"
     :rejected(by) => "rejected by {by}"
+    :withdrawn(by) => "withdrawn by {by}"
   }
 
   "ring {id} ({members.join(", ")}): {status}"
@@ -44,6 +45,7 @@ pub fn news_lines(post: Post, ring: Ring) -> List<Text> {
     :opened => ["ring {id}: proposed, so AGREE {id} or REJECT {id}"] + handover_lines(id, ring)
     :agreed(by) => ["ring {id}: {by} agrees"]
     :rejected(by) => ["ring {id}: {by} rejects it, so its pieces and needs are free again"]
+    :withdrawn(by) => ["ring {id}: {by} corrects a size, so its pieces and needs are free again"]
     :said(by, message) => ["ring {id}: {by} says: {message}"]
     :swapped => ["ring {id}: everyone has agreed, so it's a swap"] + handover_lines(id, ring)
   }

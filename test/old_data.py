@@ -1,6 +1,6 @@
 #!/usr/bin/env python3
-# Starts the built server on data that was saved before pieces could be cut. There, Bo has rejected
-# ring 1 with Ann, and ring 2 between Cy and Di is waiting for Di.
+# Starts the built server on data that older servers saved.
+import contextlib
 import os
 import socket
 import subprocess
@@ -26,15 +26,25 @@ class Member:
         return reply
 
 
-os.mkdir("data", 0o700)
-with tarfile.open(Path(__file__).parent / "data/before_cutting.tar.gz") as archive:
-    for entry in archive:
-        Path("data", entry.name).write_bytes(archive.extractfile(entry).read())
+@contextlib.contextmanager
+def serving(name):
+    os.mkdir(name, 0o700)
+    with tarfile.open(Path(__file__).parent / f"data/{name}.tar.gz") as archive:
+        for entry in archive:
+            Path(name, entry.name).write_bytes(archive.extractfile(entry).read())
 
-command = [os.environ["PROGRAM"], "--listen", f"127.0.0.1:{PORT}"]
-server = subprocess.Popen(command, stdout=subprocess.PIPE, text=True)
-try:
-    assert server.stdout.readline().startswith("listening on")
+    command = [os.environ["PROGRAM"], "--listen", f"127.0.0.1:{PORT}", "--data", name]
+    server = subprocess.Popen(command, stdout=subprocess.PIPE, text=True)
+    try:
+        assert server.stdout.readline().startswith("listening on")
+        yield
+    finally:
+        server.kill()
+        server.wait()
+
+
+# Bo has rejected ring 1 with Ann, and ring 2 between Cy and Di is waiting for Di.
+with serving("before_cutting"):
     ann, cy, di = map(Member, ["ann", "cy", "di"])
 
     # These four replies are the ones that the older server gave.
@@ -64,5 +74,22 @@ try:
     ann.ask("HAVE red cotton 44x72")
     assert any(line.startswith("* ring 3: proposed") for line in ann.file)
     assert ann.ask("SHOW 3")[1] == "ring 3: ann hands bo red cotton 44x72 (piece 10 for need 4)"
-finally:
-    server.kill()
+
+# Bo has rejected a 10x10 of Ann's red in ring 1, and has agreed to a 12x12 in ring 2.
+with serving("before_withdrawing"):
+    ann = Member("ann")
+    assert ann.ask("RINGS") == [
+        "ring 1 (ann, bo): rejected by bo",
+        "ring 2 (ann, bo): waiting for ann",
+    ]
+
+    ann.ask("RESIZE 1 43x35")
+    assert any(line.startswith("* ring 3: proposed") for line in ann.file)
+    assert ann.ask("SHOW 2") == [
+        "ring 2 (ann, bo): withdrawn by ann",
+        "ring 2: ann hands bo red cotton 12x12 (cut from piece 1 for need 4)",
+        "ring 2: ann keeps red cotton 44x24 and 32x12",
+        "ring 2: bo hands ann blue linen 9x9 (piece 3 for need 2)",
+        "ring 2: bo says: Tuesday?",
+    ]
+    assert ann.ask("SHOW 3")[2] == "ring 3: ann keeps red cotton 43x23 and 31x12"

@@ -215,6 +215,54 @@ test "a correction can't bring back a rejected ring, or have its rejecter left o
   expect rings_of("ann") == ["ann 1, dee 2", "ann 1, bo 7"]
 }
 
+// Bo and Cy can swap with each other, and Bo could swap with Ann.
+fn list_newer_rivals() {
+  list("HAVE", "bo red")
+  list("NEED", "bo blue")
+  list("HAVE", "cy blue")
+  list("NEED", "cy red")
+}
+
+test "a member whose corrections did no harm keeps her turn when another's then rule her ring out" {
+  send("ann", "HAVE blue cotton 20x20")
+  list("NEED", "ann red")
+  list("HAVE", "dee red")
+  list("NEED", "dee blue", 2)
+  list_newer_rivals()
+  (dee_drops, ann_corrects_again) = (each(false, true), each(false, true))
+  run_searches(3, search => if search <= 2 {
+    send("ann", "RESIZE 1 20x{20 - search}")
+    send(
+      "dee",
+      if dee_drops { "DROP {3 + search}" } else { "RESIZE {3 + search} 20x{21 - search}" },
+    )
+    if ann_corrects_again { send("ann", "RESIZE 1 20x{19 - search}.5") }
+  })
+
+  expect rings_of("ann") == ["ann 1, bo 6"]
+  expect rings_of("cy") == []
+}
+
+test "she keeps it too when another's corrections turn her ring into one that she rejected" {
+  list("HAVE", "ann blue, dee red")
+  list("NEED", "ann red, dee blue")
+  run_searches(1, _ => {})
+  send("ann", "REJECT 1")
+  for _ in 0..2 { send("dee", "HAVE red cotton 10x10") }
+  list_newer_rivals()
+
+  // These are searches 2 to 4, and the first two choose Dee's pieces 5 and 6.
+  ann_goes_first = each(true, false)
+  run_searches(3, search => if search <= 3 {
+    if ann_goes_first { send("ann", "RESIZE 3 9x{10 - search}") }
+    send("dee", "RESIZE {3 + search} 9x9")
+    if not ann_goes_first { send("ann", "RESIZE 3 9x{10 - search}") }
+  })
+
+  expect rings_of("ann") == ["ann 1, dee 2", "ann 1, bo 7"]
+  expect rings_of("cy") == []
+}
+
 // ## Any drops or corrections, in any market
 
 const quilters: List<Name> = ["ann", "bo", "cy", "dee", "eve", "fay", "gil"]

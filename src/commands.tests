@@ -125,3 +125,56 @@ test "any held listing can be corrected, and a ring that's still possible keeps 
 
   expect kept > 30
 }
+
+// ## Who is blamed for a spoiled search
+
+fn State.send(edit self, member: Name, line: Str) {
+  :change(change) = protocol.parse(line) else panic("it's a change")
+  _ = apply(edit self, member, change)
+}
+
+// Has each of these members list a piece that fits the next one's need.
+fn list_circle(edit state: State, edit rng: random.Rng, members: [Name]) {
+  for i, member in members {
+    state.send(member, "HAVE c{i} cotton 9x{10 + rng.below(2)} {pick(edit rng, ["", "cut"])}")
+    state.send(member, "NEED c{(i + 1) % members.size} cotton 9x{9 + rng.below(2)}")
+  }
+}
+
+// Ring 1 is much like the one that's found, and may be rejected before the search or during it.
+test "whatever is done during a search, nobody is blamed whose changes left her ring possible" {
+  var spared = 0
+  for seed in 0..3_000 {
+    var rng = random.new(u64(seed)), state = State.new(), did_harm = Set<Name>()
+    members = names[..2 + rng.below(2) * rng.below(3)]
+    list_circle(edit state, edit rng, members)
+    expect matcher.open_rings(edit state, matcher.propose(state.market())) == 1
+    list_circle(edit state, edit rng, members)
+
+    var found: Ring? = none, acted = Set<Name>()
+    search_begins = rng.below(3)
+    for step in 0..search_begins + 1 + rng.below(8) {
+      if step == search_begins { found = matcher.propose(state.market()).first() }
+      at = rng.below(members.size)
+      listing = 2 * (members.size + at) + 1 + rng.below(2)
+      line = match rng.below(20) {
+        0 => "DROP {listing}"
+        1..=4 => "REJECT 1"
+        else => "RESIZE {listing} 9x{8 + rng.below(5)}"
+      }
+
+      state.send(members[at], line) catch _ { continue }
+      proposed = found else continue
+      acted.add(members[at])
+      if not is_still_possible(proposed, state) { did_harm.add(members[at]) }
+    }
+
+    proposed = found else continue
+    blamed = Set.of(state.spoilers_of(state.with_corrections(proposed)))
+    expect blamed.is_empty() == is_still_possible(proposed, state)
+    expect did_harm.has_all(blamed)
+    if not blamed.is_empty() and not did_harm.has_all(acted) { spared += 1 }
+  }
+
+  expect spared > 100
+}

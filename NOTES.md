@@ -30,7 +30,7 @@
 - Waiting is counted for each need, from when it was listed. A rejection doesn't cost it its place.
 - Rings are chosen from the lists as they stood when the search began. A listing that's added or freed during a search waits for the next one, however old it is. So does a ring that only a correction during the search makes possible.
 - If a listing that a search chose is corrected while it runs, its ring opens with the new size, so long as the piece still meets the need and the ring wasn't rejected.
-- A member spoils a search if, while it runs, she drops a listing that it chose, corrects one so that it no longer fits, or rejects a ring just like one that it chose. If corrections turn a chosen ring into a rejected one, everyone who made them has spoiled it. The rings ahead of hers are opened, and the search is run again for the rest.
+- A member spoils a search if, while it runs, she drops a listing that it chose, corrects one so that its ring no longer fits or is a rejected one, or rejects a ring just like one that it chose. If corrections rule a ring out only together, it's the later one that spoils it. The rings ahead of hers are opened, and the search is run again for the rest.
 - After one spoiled search, her other listings still count. After a second, she's left out until no ring is waiting to be opened, so a newer need may get what she wanted. Her needs keep their places, and she's then matched again without sending anything.
 - A color or a material is one word of up to 32 bytes, such as `sky-blue`. It may be in any script. Words match only if they're spelled alike, apart from capitals, so `navy` isn't `blue`, and `WEISS` isn't `weiß`.
 - Each side of a size is digits with at most one decimal point, so a sign or an exponent gets `ERR size`. A size has up to three decimal places, and is at most 100,000 inches each way.

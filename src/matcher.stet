@@ -74,7 +74,6 @@ fn search_and_open(find: Finder, left_out: Set<Name>) -> Progress {
   var market = database.state().market()
   market.leave_out(left_out)
   found = find(market) else fail NoAnswer {}
-  if found.is_empty() { return :finished }
   database.change(rules.no_caller(), (state, _) => {
     claim state.has_same_items(old state)
     claim if result is :finished {
@@ -84,6 +83,7 @@ fn search_and_open(find: Finder, left_out: Set<Name>) -> Progress {
     }
 
     proposals = found.map(each => state.with_corrections(each))
+    state.history.clear()
     held_back = proposals[open_rings(edit state, proposals)..]
     if held_back.is_empty() {
       return if proposals.size < max_rings_per_search { Progress.finished } else { :more_to_find }

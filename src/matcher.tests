@@ -263,6 +263,16 @@ test "she keeps it too when another's corrections turn her ring into one that sh
   expect rings_of("cy") == []
 }
 
+test "a correction is forgotten after the next search, even one that finds nothing" {
+  list("HAVE", "ann blue, bo red")
+  list("NEED", "ann red, bo blue")
+  pair = propose(database.state().market())[0]
+  send("ann", "RESIZE 1 5x5")
+  expect database.state().history.corrections_to(pair).size == 1
+  run_searches(1, _ => {})
+  expect database.state().history.corrections_to(pair).is_empty()
+}
+
 // ## Any drops or corrections, in any market
 
 const quilters: List<Name> = ["ann", "bo", "cy", "dee", "eve", "fay", "gil"]

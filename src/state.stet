@@ -4,6 +4,7 @@ part state_rules
 import server/saved_state
 import server/store
 import ./fabric { Cut, ListingId, Need, Piece }
+import ./history { Correction, History, Version }
 import ./refusal { Refusal }
 import ./ring { Handover, Ring, RingId }
 import ./rooms { Rooms }
@@ -60,6 +61,7 @@ pub type State {
   listings: store.Table<ListingId, Listing, store.InMemory, ListingIndexes> = store.Table(),
   rings: store.Table<RingId, Ring, store.InMemory, RingIndexes> = store.Table(),
   pub rooms: Rooms = Rooms(),
+  pub history: History = History(),
   counters: store.Table<Text, Int> = store.Table(),
 }
 
@@ -178,7 +180,7 @@ pub fn State.resize_listing(edit self, member: Name, id: ListingId, size: Cut) {
   if item == listing.item { return }
   if listing.ring is some(holder) { @withdraw(member, holder) }
   @listings.put(id, Listing { item })
-  @advance(:market_changes)
+  @history.add_correction(Correction { at: @advance(:market_changes), listing: id, size })
 }
 
 pub fn State.drop_listing(edit self, member: Name, id: ListingId) {
@@ -373,7 +375,7 @@ fn State.rejecters_of(self, proposed: Ring) -> List<Name> {
 }
 
 // Brings a proposal up to date with sizes that were corrected during its search, so that those cost
-// nobody her turn. It leaves out any that would rule the ring out, for `spoilers_of` to find.
+// nobody her turn. It leaves out any that ruled the ring out, for `spoilers_of` to find.
 pub fn State.with_corrections(self, proposed: Ring) -> Ring {
   claim result.has_same_numbers(proposed)
 
@@ -384,28 +386,49 @@ pub fn State.with_corrections(self, proposed: Ring) -> Ring {
     }
   }
 
-  handovers = proposed.handovers.map(handover => @corrected(handover))
-  corrected = Ring.of(handovers) else panic("a listing keeps its owner")
+  handovers = proposed.handovers.map(handover => @as_listed(handover))
   prove every possible: Ring {
     if possible.has_same_numbers(proposed) and @are_free(possible.handovers) {
-      corrected.handovers == possible.handovers
+      handovers == possible.handovers
     }
   }
 
-  if not corrected.repeats(proposed) and @was_rejected(corrected) { proposed } else { corrected }
+  if Ring.of(handovers) is some(corrected) and not @was_rejected(corrected) { return corrected }
+  @with_harmless_corrections(proposed)
 }
 
-fn State.corrected(self, handover: Handover) -> Handover {
+fn State.as_listed(self, handover: Handover) -> Handover {
   var piece = handover.piece, need = handover.need
   if @listings.get(handover.piece_id)?.item is some(:piece(now)) { piece = now }
   if @listings.get(handover.need_id)?.item is some(:need(now)) { need = now }
+  Handover { ..handover, piece, need }
+}
 
-  if need.accepts(piece) { return Handover { ..handover, piece, need } }
+// Goes through the corrections in order. One is harmless if the ring was possible after it, or
+// would have been without those that had done harm.
+fn State.with_harmless_corrections(self, proposed: Ring) -> Ring {
+  claim result.has_same_numbers(proposed)
 
-  // One member's correction mustn't be blamed for the other's.
-  if need.accepts(handover.piece) { return Handover { ..handover, need } }
-  if handover.need.accepts(piece) { return Handover { ..handover, piece } }
-  handover
+  var listed = copy proposed.handovers, kept = copy proposed
+  for correction in @history.corrections_to(proposed) {
+    listed = correction.applied_to(listed)
+    kept = @in_place_of(kept, listed, correction.at)
+      else @in_place_of(kept, correction.applied_to(kept.handovers), correction.at)
+      else continue
+  }
+
+  kept
+}
+
+// Returns the ring that these handovers make, unless changing `ring` to it would have ruled it out
+// at that version.
+fn State.in_place_of(self, ring: Ring, handovers: [Handover], at: Version) -> Ring? {
+  changed = try Ring.of(handovers)
+  was_rejected = @rings
+    .all_with_key(it => it.fingerprint, changed.fingerprint())
+    .to_list()
+    .any(((id, earlier)) => changed.repeats(earlier) and not @history.was_rejected_after(id, at))
+  if was_rejected and not changed.repeats(ring) { none } else { changed }
 }
 
 // Returns whoever has put a proposal out of date, by dropping or resizing one of its listings or by
@@ -549,6 +572,7 @@ pub fn State.reject(edit self, member: Name, id: RingId) {
   answered.reject(member)
   @rings.put(id, answered)
   @set_holder(answered, none)
+  @history.add_rejection(id, @market_version())
   @rooms.post(id, answered, :rejected(member))
 }
 

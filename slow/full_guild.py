@@ -22,11 +22,29 @@ def any_fabric(low, high):
     return f"c{random.randrange(20)} m{random.randrange(5)} {width}x{length}"
 
 
+def any_size(color, widths, lengths):
+    return f"{color} cotton {random.randint(*widths)}x{random.randint(*lengths)}"
+
+
+# The kth of the colors is 1/k as common as the first.
+def common(colors):
+    def fabric():
+        [color] = random.choices(range(colors), [1 / (k + 1) for k in range(colors)])
+        return any_size(f"c{color}", (5, 44), (5, 72))
+
+    return lambda n, i: (fabric(), f"{fabric()} turn")
+
+
 # Each shape gives member n's piece and need number i.
 SHAPES = {
     # Most listings end up in a ring.
     "mixed": lambda n, i: (any_fabric(5, 40), any_fabric(5, 40)),
-    # Every piece has to be compared with every need, and none fits.
+    # The same in a few fabrics, so that most of the guild could give to anyone.
+    "one-color": common(1),
+    "twelve-colors": common(12),
+    # One fabric again, where most needs are too large and wait through every search.
+    "scraps": lambda n, i: (any_size("c", (2, 30), (2, 30)), any_size("c", (8, 44), (8, 44))),
+    # Every piece is the fabric of every need, and none fits.
     "too-small": lambda n, i: (f"red silk {i + 1}x{60 - i}", f"red silk {i + 12}x{70 - i} turn"),
     # Everyone can give to a fifth of the guild, but the shortest ring would have five people.
     "too-long": lambda n, i: (f"c{n % 5} silk {i + 1}x9", f"c{(n + 1) % 5} silk 1x{i % 9 + 1}"),
@@ -109,6 +127,7 @@ async def fill(shape):
         f"listed in {listed - began:.1f} s, {len(rings)} rings {matched - listed:.1f} s later, "
         f"slowest reply {slowest:.2f} s"
     )
+    assert matched - listed < 45, "a burst should be matched in about half a minute"
 
 
 def run_shapes(shapes, run, seconds):
@@ -128,4 +147,4 @@ def run_shapes(shapes, run, seconds):
 
 
 if __name__ == "__main__":
-    run_shapes(SHAPES, fill, 400)
+    run_shapes(SHAPES, fill, 600)

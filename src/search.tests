@@ -1,4 +1,5 @@
 import random
+import runtime
 import ./samples { need, piece }
 
 fn Market.have(
@@ -263,4 +264,32 @@ test "it agrees in a large guild with two materials, and a limit keeps the first
 
 fn redrawn(cloth: Fabric, edit rng: random.Rng) -> Fabric {
   if rng.below(5) == 0 { Fabric { ..cloth, material: "wool" } } else { cloth }
+}
+
+// ## The work that a burst takes
+
+fn any_size(edit rng: random.Rng, low: Int, high: Int) -> Text {
+  List.filled_by(2, _ => "{low + rng.below(high - low)}.{rng.below(10)}").join("x")
+}
+
+fn steps_so_far() -> Int { runtime.read(:test_steps) else panic("this is a test") }
+
+// A burst takes dozens of searches, so none may compare each need with each piece of its fabric.
+test "a search of a hundred full lists takes little work for each listing, whatever is listed" {
+  colors = each(1, 3, 100)
+  (piece_low, piece_high, need_low, need_high) =
+    each((5, 72, 5, 72), (2, 30, 8, 44), (2, 9, 10, 44), (30, 40, 2, 9))
+  is_flexible = each(false, true)
+
+  var rng = random.new(1), market = Market {}
+  for number in 0..100 * 50 {
+    name = Name("m{number % 100}")
+    (has, needs) = (words.Word("c{rng.below(colors)}"), words.Word("c{rng.below(colors)}"))
+    market.have(name, has, any_size(edit rng, piece_low, piece_high), is_flexible)
+    market.want(name, needs, any_size(edit rng, need_low, need_high), is_flexible)
+  }
+
+  before = steps_so_far()
+  expect find_rings(market, 400).size == if piece_high < need_low { 0 } else { 400 }
+  expect (steps_so_far() - before) / (100 * 100) < 20_000
 }

@@ -6,7 +6,7 @@
 // in area, or the oldest on a tie.
 import bitset { BitSet }
 import ./cutting
-import ./fabric { Cut, Fabric, ListingId, Need, Piece }
+import ./fabric { Cut, Fabric, Length, ListingId, Need, Piece }
 import ./ring { Handover, Terms }
 import ./words { Name }
 
@@ -46,42 +46,71 @@ type Shelf = Int  // A fabric's number in one search, which is quicker to compar
 data Offer { id: ListingId, piece: Piece, shelf: Shelf, is_copy: Bool = false }
 
 // `givers` is the other members who have a piece for this need.
-data Want { id: ListingId, need: Need, shelf: Shelf, givers: BitSet, is_copy: Bool = false }
+data Want {
+  id: ListingId,
+  need: Need,
+  seat: Seat,
+  shelf: Shelf,
+  givers: BitSet = BitSet(),
+  is_copy: Bool = false,
+}
 
-// What one member has left, with her offers in the order that she'd give them. `givers` is everyone
-// who has a piece for any of her needs.
+// What one member has left, with her offers in the order that she'd give them, and her oldest want
+// first. `givers` is everyone who has a piece for any of her needs.
 data Stall { offers: List<Offer> = [], wants: List<Want> = [], givers: BitSet = BitSet() }
 
 type Search { seats: Map<Name, Seat> = Map(), stalls: List<Stall> = [], rejected: Set<List<Terms>> }
 
+// A piece, or one way that a need may lie. `want` is that need's place in her stall.
+data Outline { seat: Seat, cut: Cut, want: Size? = none }
+
 fn Search.new(market: Market) -> Search {
   var search = Search { rejected: Set.of(market.rejected.map(handovers => terms_of(handovers))) }
-  var shelves = Map<Fabric, List<(Seat, Cut)>>()
+  var shelves = Map<Fabric, List<Outline>>()
   for (id, piece) in market.pieces {
     seat = search.seat_for(piece.owner)
     shelf = shelves.position_or_insert(piece.fabric, [])
     search.stalls[seat].offers.push(Offer { id, piece, shelf })
-    shelves.value_at(shelf).push((seat, piece.cut))
+    shelves.value_at(shelf).push(Outline { seat, cut: piece.cut })
   }
 
   for (id, need) in market.needs {
     seat = search.seat_for(need.owner)
     shelf = shelves.position(need.fabric) else continue
-    var givers = BitSet()
-    for (giver, cut) in shelves.value_at(shelf) {
-      if need.accepts_cut(cut) and giver != seat { givers.add(giver) }
+    want = search.stalls[seat].wants.size
+    search.stalls[seat].wants.push(Want { id, need, seat, shelf })
+    shelves.value_at(shelf).push(Outline { seat, cut: need.smallest, want })
+    if need.may_turn {
+      shelves.value_at(shelf).push(Outline { seat, cut: need.smallest.turned(), want })
     }
-
-    search.stalls[seat].givers.add_all(givers)
-    search.stalls[seat].wants.push(Want { id, need, shelf, givers })
   }
+
+  for _, edit outlines in shelves { search.find_givers(edit outlines) }
 
   for edit stall in search.stalls {
     stall.offers.sort_by(offer => (offer.piece.cut.area(), offer.id))
-    stall.mark_copies()
+    stall.refresh()
   }
 
   search
+}
+
+// Goes through one shelf from the widest to the narrowest, with pieces first on a tie. So a need is
+// compared only with each member's longest piece that's wide enough, and not with every piece.
+fn Search.find_givers(edit self, edit outlines: [Outline]) {
+  outlines.sort_by_int(outline => -outline.cut.width.units)
+  var longest = Map<Seat, Length>()
+  for Outline { seat, cut, want } in outlines {
+    if want is some(at) {
+      edit givers = @stalls[seat].wants[at].givers
+      for giver, length in longest {
+        if length >= cut.length and giver != seat { givers.add(giver) }
+      }
+    } else {
+      edit length = longest.get_or_insert(seat, cut.length)
+      length = max(length, cut.length)
+    }
+  }
 }
 
 fn Search.seat_for(edit self, name: Name) -> Seat {
@@ -100,32 +129,52 @@ fn Search.seat_of(self, name: Name) -> Seat {
 fn Search.remove(edit self, handover: Handover) {
   giver = @seat_of(handover.giver())
   receiver = @seat_of(handover.receiver())
-  @stalls[giver].offers.retain(offer => offer.id != handover.piece_id)
+  at = @stalls[giver].offers.find_where(offer => offer.id == handover.piece_id)
+    else panic("it was her offer")
+  given = @stalls[giver].offers.remove(at)
   @stalls[receiver].wants.retain(want => want.id != handover.need_id)
-  for seat in [giver, receiver] { @stalls[seat].mark_copies() }
+  for seat in [giver, receiver] { @stalls[seat].refresh() }
 
-  offers = copy @stalls[giver].offers
+  // Her largest come first, as they're the likeliest to do in its place.
+  var others = @stalls[giver].offers.filter_map(offer => if offer.shelf == given.shelf {
+    offer.piece.cut
+  } else {
+    none
+  })
+
+  others.reverse()
+  if others.any(other => other.covers(given.piece.cut)) { return }
   for edit stall in @stalls {
-    if stall.givers.has(giver) { stall.recheck(giver, offers) }
+    if stall.givers.has(giver) { stall.recheck(giver, given, others) }
   }
 }
 
-fn Stall.mark_copies(edit self) {
-  var pieces = Set<Piece>(), needs = Set<Need>()
-  for edit offer in @offers { offer.is_copy = not pieces.add(offer.piece) }
-  for edit want in @wants { want.is_copy = not needs.add(want.need) }
-}
+// Marks the copies, and gathers the givers.
+fn Stall.refresh(edit self) {
+  var pieces = Set<(Shelf, Cut, Bool)>(), needs = Set<(Shelf, Cut, Bool)>()
+  for edit offer in @offers {
+    offer.is_copy = not pieces.add((offer.shelf, offer.piece.cut, offer.piece.may_cut))
+  }
 
-// Brings the sets of givers up to date, now that `giver` has only these offers.
-fn Stall.recheck(edit self, giver: Seat, offers: [Offer]) {
   @givers.clear()
   for edit want in @wants {
-    if want.givers.has(giver) and not offers.any(offer => want.need.accepts(offer.piece)) {
-      want.givers.remove(giver)
-    }
-
+    want.is_copy = not needs.add((want.shelf, want.need.smallest, want.need.may_turn))
     @givers.add_all(want.givers)
   }
+}
+
+// Brings the sets of givers up to date, now that `giver` has only `others` on the shelf of `given`.
+fn Stall.recheck(edit self, giver: Seat, given: Offer, others: [Cut]) {
+  var has_changed = false
+  for edit want in @wants {
+    was_met = want.shelf == given.shelf and want.need.accepts_cut(given.piece.cut)
+    if was_met and not others.any(other => want.need.accepts_cut(other)) {
+      want.givers.remove(giver)
+      has_changed = true
+    }
+  }
+
+  if has_changed and not @wants.any(want => want.givers.has(giver)) { @givers.remove(giver) }
 }
 
 // ## One need's ring
@@ -152,7 +201,7 @@ fn Search.finish(self, chosen: [Handover], giver: Seat, size: Int, goal: Want) -
 
   var tried = Tried()
   if chosen.size >= size - 1 {
-    return @new_choices(giver, @seat_of(goal.need.owner), goal, edit tried)
+    return @new_choices(giver, goal, edit tried)
       .map(last => chosen + [last])
       .first_where(handovers => not @rejected.has(terms_of(handovers)))
   }
@@ -160,23 +209,31 @@ fn Search.finish(self, chosen: [Handover], giver: Seat, size: Int, goal: Want) -
   var in_ring = BitSet.of(chosen.map(handover => @seat_of(handover.giver())))
   in_ring.add(giver)
 
-  var wants = List<(Seat, read Want)>()
+  // The first want usually does, so the queue has only each receiver's next.
+  var wants = Heap<read Want>()
   for receiver in @leading_to(goal, size - chosen.size - 1, in_ring).iter() {
-    if not @stalls[receiver].givers.has(giver) { continue }
-    for want in @stalls[receiver].wants {
-      if not want.is_copy and want.givers.has(giver) { wants.push((receiver, want)) }
-    }
+    if @stalls[receiver].next_want(giver, none) is some(first) { wants.push(first, is_older) }
   }
 
-  wants.sort_by_int(((_, want)) => want.id)
-  for (receiver, want) in wants {
-    for choice in @new_choices(giver, receiver, want, edit tried) {
-      found = @finish(chosen + [choice], receiver, size, goal)
+  while wants.pop(is_older) is some(want) {
+    for choice in @new_choices(giver, want, edit tried) {
+      found = @finish(chosen + [choice], want.seat, size, goal)
       if found is not none { return found }
     }
+
+    if @stalls[want.seat].next_want(giver, want.id) is some(next) { wants.push(next, is_older) }
   }
 
   none
+}
+
+fn is_older(a: Want, b: Want) -> Bool { a.id < b.id }
+
+// Returns her oldest want that `giver` can meet, or the oldest that was listed after `last`.
+fn Stall.next_want(self, giver: Seat, last: ListingId?) -> read Want? {
+  if not @givers.has(giver) { return none }
+  start = if last is some(id) { @wants.partition_point(want => want.id <= id) } else { 0 }
+  @wants[start..].first_where(want => not want.is_copy and want.givers.has(giver))
 }
 
 // Returns the members from whom a chain of `steps` handovers leads to `goal`. Going only to these,
@@ -199,19 +256,13 @@ type Tried = Set<(Seat, Shelf, Cut)>
 
 // Returns the ways for `giver` to meet a need on terms that she hasn't tried yet. Many pieces and
 // needs can give the same terms, so one rejection could otherwise leave millions of rings to try.
-fn Search.new_choices(
-  self,
-  giver: Seat,
-  receiver: Seat,
-  want: Want,
-  edit tried: Tried,
-) -> List<Handover> {
+fn Search.new_choices(self, giver: Seat, want: Want, edit tried: Tried) -> List<Handover> {
   var choices = List<Handover>()
   for offer in @stalls[giver].offers {
     fits = offer.shelf == want.shelf and want.need.accepts_cut(offer.piece.cut)
     if offer.is_copy or not fits { continue }
     handed = cutting.divide(offer.piece, want.need).handed
-    if not tried.add((receiver, want.shelf, handed)) { continue }
+    if not tried.add((want.seat, want.shelf, handed)) { continue }
     choices.push(Handover {
       piece_id: offer.id,
       piece: offer.piece,

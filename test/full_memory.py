@@ -1,11 +1,29 @@
 #!/usr/bin/env python3
-# Runs the built server with little memory.
+# Fills a server that has the least memory allowed, until it refuses changes. Every ring that the
+# accepted listings can make then has to open, whether or not the server was killed first.
+#
+# With no arguments it tries one mix of data. The others are too slow for the gate:
+#
+#     PROGRAM=path/to/server PORT=7000 test/full_memory.py [MIX | all]
 import asyncio
 import contextlib
+import itertools
 import os
 import subprocess
+import sys
+import tempfile
 
 PORT = int(os.environ["PORT"])
+
+# Each mix is the bytes in a word, the rings that each group of four can have, and what its members
+# then send. They all have full lists.
+MIXES = {
+    "waiting": (32, 5, None),
+    "short-words": (0, 5, None),
+    "rings": (32, 50, None),
+    "rejections": (32, 50, "REJECT {ring}"),
+    "talk": (0, 1, "SAY {ring} " + "a" * 500),
+}
 
 
 @contextlib.contextmanager
@@ -51,3 +69,87 @@ class Member:
         reply = await self.replies.get()
         assert reply.startswith(("OK", "ERR busy", "ERR full")), (line, reply)
         return reply.startswith("OK")
+
+
+class Group:
+    """Four members, each of whom has what the one before her needs."""
+
+    def __init__(self, number, word_size):
+        self.members = [Member(4 * number + m, word_size) for m in range(4)]
+        self.fabrics = [f"{f'c{m}':-<{word_size}} {f'm{number}':-<{word_size}}" for m in range(4)]
+        self.rings_due = 0
+
+    async def list_all(self, ring_count):
+        """Returns whether everything was accepted. Those that make rings come last."""
+        for member in self.members:
+            if not await member.connect("JOIN"):
+                return False
+        for i in reversed(range(50)):
+            needed = "5x5" if i < ring_count else "99x99"
+            for m, member in enumerate(self.members):
+                if not await member.change(f"HAVE {self.fabrics[m]} {10 + i}x9"):
+                    return False
+                if not await member.change(f"NEED {self.fabrics[(m + 1) % 4]} {needed}"):
+                    return False
+            self.rings_due += i < ring_count
+        return True
+
+    async def keep_sending(self, line):
+        """Has each member send it until she has nearly used her minute, or it's refused."""
+        ring = None
+        for member in self.members * 190:
+            if ring is None or line.startswith("REJECT"):
+                ring = await self.members[0].rings.get()
+            if not await member.change(line.format(ring=ring)):
+                return
+
+    async def wait_for_rings(self):
+        member = self.members[0]
+        while True:
+            assert await member.change("RINGS")
+            if sum("waiting for" in line for line in member.listed) >= self.rings_due:
+                return
+            await asyncio.sleep(0.5)
+
+
+async def fill(word_size, ring_count, line):
+    """Adds groups, ten at a time, until a listing or a join is refused. Returns them."""
+    groups, numbers, is_full = [], itertools.count(), False
+
+    async def add_groups():
+        nonlocal is_full
+        while not is_full:
+            groups.append(group := Group(next(numbers), word_size))
+            if not await group.list_all(ring_count):
+                is_full = True
+            elif line:
+                await group.keep_sending(line)
+
+    await asyncio.gather(*(add_groups() for _ in range(10)))
+    return [group for group in groups if group.rings_due]
+
+
+async def fill_and_match(mix, is_killed):
+    async def wait_for_rings():
+        await asyncio.wait_for(asyncio.gather(*(group.wait_for_rings() for group in groups)), 30)
+
+    with tempfile.TemporaryDirectory() as folder:
+        with serving("112M", folder):
+            groups = await asyncio.wait_for(fill(*mix), 300)
+            print(f"{len(groups)} groups are due {sum(g.rings_due for g in groups)} rings", flush=True)
+            assert len(groups) >= 20, "it was full far too soon"
+            if not is_killed:
+                return await wait_for_rings()
+
+        with serving("112M", folder):
+            for group in groups:
+                group.members = [Member(group.members[0].number, mix[0])]
+                assert await group.members[0].connect("LOGIN")
+            await wait_for_rings()
+
+
+if __name__ == "__main__":
+    for name in MIXES if sys.argv[1:] == ["all"] else sys.argv[1:] or ["waiting"]:
+        for is_killed in [False, True]:
+            print(f"{name}{', killed' if is_killed else ''}:", flush=True)
+            asyncio.run(fill_and_match(MIXES[name], is_killed))

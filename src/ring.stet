@@ -1,5 +1,6 @@
 // One ring, and how its members answer it. Other modules can't write its fields.
 import crc
+import sha256
 import server/store
 import ./cutting { Parts }
 import ./fabric { Cut, Fabric, ListingId, Need, Piece }
@@ -128,6 +129,24 @@ fn checksum(terms: Terms) -> u32 {
   sum = crc.crc32(sum, u32(terms.cut.width.units).be_bytes())
   sum = crc.crc32(sum, u32(terms.cut.length.units).be_bytes())
   crc.crc32(sum, terms.receiver)
+}
+
+// Stands for a ring in a search, which has no room for all the rejected ones. Unlike a fingerprint,
+// it's too long for two rings to share unless one repeats the other.
+pub type Digest = (u64, u64)
+
+pub fn digest_of(handovers: [Handover]) -> Digest {
+  first = handovers.find_min_by(handover => handover.giver()[..]) else panic("it has handovers")
+  var hash = sha256.Sha256()
+  for i in 0..handovers.size {
+    handover = handovers[(first + i) % handovers.size]
+    Cut { width, length } = handover.parts().handed
+    Piece { owner, fabric, .. } = handover.piece
+    hash.add("{owner} {fabric.color} {fabric.material} {width.units} {length.units} ")
+  }
+
+  sum = hash.digest()
+  (sum.load_le64(0), sum.load_le64(8))
 }
 
 pub proof fn repeat_has_same_fingerprint(ring: Ring, earlier: Ring) {

@@ -68,6 +68,7 @@ test "a ring is unchanged if the same size is handed over, whole or cut from any
   from_yardage = Handover { ..hand("ann", "bo"), piece: piece("ann", "red", size, may_cut: true) }
   cut = ring_of([from_yardage, hand("bo", "ann")])
   expect cut.repeats(whole) == is_same
+  expect (digest_of(cut.handovers) == digest_of(whole.handovers)) == is_same
   expect (cut.fingerprint() == whole.fingerprint()) == is_same
 }
 

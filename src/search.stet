@@ -7,14 +7,14 @@
 import bitset { BitSet }
 import ./cutting
 import ./fabric { Cut, Fabric, Length, ListingId, Need, Piece }
-import ./ring { Handover, Terms }
+import ./ring { Digest, Handover }
 import ./words { Name }
 
 // The pieces and needs that aren't in a ring, oldest first, and the rings that were rejected.
 pub data Market {
   pieces: List<(ListingId, Piece)> = [],
   needs: List<(ListingId, Need)> = [],
-  rejected: List<List<Handover>> = [],
+  rejected: List<Digest> = [],
 }
 
 pub fn Market.leave_out(edit self, members: Set<Name>) {
@@ -43,12 +43,12 @@ type Seat = Size  // A member's number in one search, so that sets of members ca
 type Shelf = Int  // A fabric's number in one search, which is quicker to compare than its words.
 
 // A copy is just like an older piece or need of hers that's still free, so it waits for that one.
-data Offer { id: ListingId, piece: Piece, shelf: Shelf, is_copy: Bool = false }
+data Offer { id: ListingId, piece: read Piece, shelf: Shelf, is_copy: Bool = false }
 
 // `givers` is the other members who have a piece for this need.
 data Want {
   id: ListingId,
-  need: Need,
+  need: read Need,
   seat: Seat,
   shelf: Shelf,
   givers: BitSet = BitSet(),
@@ -59,13 +59,13 @@ data Want {
 // first. `givers` is everyone who has a piece for any of her needs.
 data Stall { offers: List<Offer> = [], wants: List<Want> = [], givers: BitSet = BitSet() }
 
-type Search { seats: Map<Name, Seat> = Map(), stalls: List<Stall> = [], rejected: Set<List<Terms>> }
+type Search { seats: Map<Name, Seat> = Map(), stalls: List<Stall> = [], rejected: Set<Digest> }
 
 // A piece, or one way that a need may lie. `want` is that need's place in her stall.
 data Outline { seat: Seat, cut: Cut, want: Size? = none }
 
 fn Search.new(market: Market) -> Search {
-  var search = Search { rejected: Set.of(market.rejected.map(handovers => terms_of(handovers))) }
+  var search = Search { rejected: Set.of(market.rejected) }
   var shelves = Map<Fabric, List<Outline>>()
   for (id, piece) in market.pieces {
     seat = search.seat_for(piece.owner)
@@ -179,10 +179,6 @@ fn Stall.recheck(edit self, giver: Seat, given: Offer, others: [Cut]) {
 
 // ## One need's ring
 
-fn terms_of(handovers: [Handover]) -> List<Terms> {
-  handovers.map(handover => handover.terms()).sorted_by(terms => terms.giver[..])
-}
-
 fn Search.ring_for(self, need_id: ListingId, owner: Name) -> List<Handover>? {
   seat = @seat_of(owner)
   goal = try @stalls[seat].wants.first_where(want => want.id == need_id)
@@ -203,7 +199,7 @@ fn Search.finish(self, chosen: [Handover], giver: Seat, size: Int, goal: Want) -
   if chosen.size >= size - 1 {
     return @new_choices(giver, goal, edit tried)
       .map(last => chosen + [last])
-      .first_where(handovers => not @rejected.has(terms_of(handovers)))
+      .first_where(handovers => not @rejected.has(ring.digest_of(handovers)))
   }
 
   var in_ring = BitSet.of(chosen.map(handover => @seat_of(handover.giver())))

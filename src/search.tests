@@ -22,6 +22,8 @@ fn Market.want(
   @needs.push((@pieces.size + @needs.size + 1, need(owner, color, size, may_turn)))
 }
 
+fn Market.reject(edit self, handovers: [Handover]) { @rejected.push(ring.digest_of(handovers)) }
+
 // Each trader has one color and needs another, and they list in this order.
 fn market_of(traders: [(Name, words.Word, words.Word)]) -> Market {
   var market = Market {}
@@ -96,7 +98,7 @@ test "after a rejection the next best ring is found, however many copies there a
   }
 
   expect find_rings(market, 100).size == 50
-  market.rejected = find_rings(market, 1)
+  market.reject(find_rings(market, 1)[0])
   expect circles(market) == []
 
   market.have("cy", "c", "11x10")
@@ -114,7 +116,7 @@ test "one rejection rules out every piece and need that would come to the same s
   }
 
   expect find_rings(market, 100).size == 50
-  market.rejected = find_rings(market, 1)
+  market.reject(find_rings(market, 1)[0])
   expect circles(market) == []
 
   market.want("cy", "c1", "10x12")
@@ -168,7 +170,7 @@ fn plain_rank(handovers: [Handover]) -> List<Int> {
   rank
 }
 
-fn plain_search(market: Market) -> List<List<Handover>> {
+fn plain_search(market: Market, rejected: [List<Handover>]) -> List<List<Handover>> {
   var possible = List<Handover>()
   for (piece_id, offered) in market.pieces {
     for (need_id, wanted) in market.needs {
@@ -179,7 +181,7 @@ fn plain_search(market: Market) -> List<List<Handover>> {
   }
 
   var rings = possible.flat_map(first => plain_rings(possible, [first]))
-  rings.retain(handovers => not market.rejected.any(other => plain_is_same(handovers, other)))
+  rings.retain(handovers => not rejected.any(other => plain_is_same(handovers, other)))
   rings.sort_by(handovers => plain_rank(handovers))
 
   var found = List<List<Handover>>(), used = Set<Int>()
@@ -218,14 +220,15 @@ fn random_market(seed: u64) -> Market {
 test "the search agrees with the plain version, as more and more rings are rejected" {
   var sizes_seen = Set<Int>()
   for seed in 0..200 {
-    var market = random_market(u64(seed))
+    var market = random_market(u64(seed)), rejected = List<List<Handover>>()
     for _ in 0..12 {
       found = find_rings(market, 100)
-      expect found == plain_search(market)
+      expect found == plain_search(market, rejected)
       expect found.all(handovers => ring.Ring.of(handovers) is not none)
-      rejected = found.first() else break
-      sizes_seen.add(rejected.size)
-      market.rejected.push(rejected)
+      first = found.first() else break
+      sizes_seen.add(first.size)
+      market.reject(first)
+      rejected.push(first)
     }
   }
 
@@ -252,13 +255,16 @@ test "it agrees in a large guild with two materials, and a limit keeps the first
     market.needs.push((id * 1_000, Need { ..wanted, fabric: redrawn(wanted.fabric, edit rng) }))
   }
 
+  var rejected = List<List<Handover>>()
   for _ in 0..4 {
-    expected = plain_search(market)
+    expected = plain_search(market, rejected)
     for limit in [0, 1, 2, 100] {
       expect find_rings(market, limit) == expected.first_items(limit)
     }
 
-    market.rejected.push(rng.choice(expected) else break)
+    chosen = rng.choice(expected) else break
+    market.reject(chosen)
+    rejected.push(chosen)
   }
 }
 

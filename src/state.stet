@@ -221,13 +221,15 @@ pub fn State.market(self) -> Market {
 
   claim every id: RingId {
     if @rings.row(id) is some(each) and each.status is :rejected(_) {
-      result.rejected.has(each.handovers)
+      result.rejected.has(ring.digest_of(each.handovers))
     }
   }
 
-  claim every handovers in result.rejected {
+  claim every digest in result.rejected {
     any id: RingId {
-      @rings.row(id) is some(each) and each.status is :rejected(_) and each.handovers == handovers
+      @rings.row(id) is some(each)
+        and each.status is :rejected(_)
+        and ring.digest_of(each.handovers) == digest
     }
   }
 
@@ -250,8 +252,9 @@ pub fn State.market(self) -> Market {
     }
   }
 
-  market.rejected =
-    @rings.all_with_key(it => it.is_rejected, true).map(row => row.value().handovers)
+  market.rejected = @rings
+    .all_with_key(it => it.is_rejected, true)
+    .map(row => ring.digest_of(row.value().handovers))
   market
 }
 

@@ -20,6 +20,7 @@
 13. Correcting a size never costs me my place in line, and never changes the listing's fabric, its `cut` or its `turn`.
 14. Nobody else can correct my listing.
 15. A correction that leaves my ring possible never lets a newer need take my turn.
+16. If the server accepted our listings and we can have a ring, it gets matched, with the same memory and after a restart too.
 
 ## Other rules
 - A ring is "unchanged" when the same people would hand the same people the same color, material and size, whether it's whole or cut from any piece. A 10x24 isn't a 24x10, since the grain differs. A rejection lasts forever.

@@ -64,7 +64,10 @@ test "whatever members do, every proposal opens, none was rejected, and no cloth
       proposals = matcher.propose(state.market())
       expect proposals.all(new => not rejected.has(as_told(new)))
       expect matcher.open_rings(edit state, proposals) == proposals.size
-      expect search.find_rings(state.market(), 100).is_empty()
+      market = state.market()
+      expect search.find_rings(market, 100).is_empty()
+      expect state.free_listing_count() == market.pieces.size + market.needs.size
+      expect state.rejection_count() == market.rejected.size
     }
 
     rejections += rejected.size

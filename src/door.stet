@@ -5,6 +5,7 @@ import server/listener
 import server/rate
 import server/rules
 import server/saved_state
+import ./memory
 import ./protocol
 import ./refusal { Refusal }
 import ./state { database }
@@ -51,11 +52,13 @@ fn join(connection: listener.Connection, name: Name, password: Str) -> Name {
     fail e
   }
 
+  has_room = memory.has_room_to_join(database.state())
   database.change(rules.no_caller(), (state, _) => {
     claim state.has_same_items(old state)
     claim if succeeds { not (old state).has_member(name) and state.has_member(name) }
 
     state.add_member(name, hash)
+    if not has_room { fail memory.shortage() }
   })
 
   name

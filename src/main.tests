@@ -1,4 +1,5 @@
 // These tests run the real main on a simulated network, disk and clock.
+import runtime
 import sim
 import tasks
 import server/scenarios {
@@ -169,6 +170,23 @@ test "a listing that can't be saved is refused" {
     expect send("ann", "HAVE red cotton 5x5") == Refusal.busy.line()
     set_disk_fault(:ok)
     expect send("ann", "LIST") == "OK"
+  })
+}
+
+test "short of memory, only the changes that add data are refused" {
+  with_server(() => {
+    open_pair()
+    expect send("ann", "HAVE tan wool 1x1") == "OK piece 5"
+    dial("cy")
+    saved = stored_rows()
+
+    runtime.simulate_memory_shortage(true)
+    lines = ["HAVE a a 1x1", "NEED a a 1x1", "RESIZE 1 9x9", "SAY 1 Hi", "AGREE 1", "REJECT 1"]
+    for line in lines { expect send("ann", line) == Refusal.busy.line() }
+    expect send("cy", "JOIN cy flying geese") == Refusal.busy.line()
+    expect stored_rows() == saved
+    expect send("bo", "RESIZE 1 9x9") == Refusal.missing.line()
+    for line in ["RESIZE 1 10x20", "DROP 5"] { expect send("ann", line) == "OK" }
   })
 }
 

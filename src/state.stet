@@ -28,6 +28,7 @@ ListingIndexes is store.Indexes<ListingId, Listing> {
 
 data RingIndexes {
   member: store.Index<Name>,
+  is_open: store.Index<Bool>,  // with the number of listings that it holds
   is_rejected: store.Index<Bool>,
   fingerprint: store.Index<Int>,  // only of rejected rings
 }
@@ -46,6 +47,7 @@ RingIndexes is store.Indexes<RingId, Ring> {
     }
 
     for handover in ring.handovers { @member.add(handover.piece.owner) }
+    if ring.status is :open { @is_open.add_amount(true, 2 * ring.handovers.size) }
     if ring.status is :rejected(_) {
       @is_rejected.add(true)
       @fingerprint.add(ring.fingerprint())
@@ -100,6 +102,8 @@ pub fn State.add_member(edit self, name: Name, password_hash: Str) {
   if @members.size() >= max_members { fail Refusal.full }
   @members.insert(name, Member { password_hash })
 }
+
+pub fn State.member_count(self) -> Int { @members.size() }
 
 pub fn State.password_hash(self, name: Str) -> Text? {
   @members.get(try Name.of(name))?.password_hash
@@ -201,6 +205,12 @@ pub fn State.drop_listing(edit self, member: Name, id: ListingId) {
 pub spec fn State.has_same_items(self, before: State) -> Bool {
   every id: ListingId { @listings.row(id)?.item == before.listings.row(id)?.item }
 }
+
+pub fn State.free_listing_count(self) -> Int {
+  @listings.size() - @rings.sum_by(it => it.is_open, true)
+}
+
+pub fn State.rejection_count(self) -> Int { @rings.count_by(it => it.is_rejected, true) }
 
 // This changes whenever `market` may have.
 pub fn State.market_version(self) -> Int { @count(:market_changes) }

@@ -9,6 +9,7 @@ import server/saved_state
 import ./commands
 import ./daily_limit
 import ./door
+import ./memory
 import ./news
 import ./protocol
 import ./refusal { Refusal }
@@ -67,11 +68,18 @@ fn save(member: Name, change: protocol.Change) -> Text {
   if not rate.spend(change_rate, member, 1) { fail Refusal.slow }
   _attempt = daily_limit.begin(member) else fail Refusal.slow
 
+  has_room = memory.has_room_for(change, database.state())
   outcome = refusal.on_failure(() => {
     database.change(rules.no_caller(), (state, _) => {
       claim if succeeds { commands.lists_only_as(member, change, old state, state) }
 
-      commands.apply(edit state, member, change)
+      latest_news = state.rooms.inbox(member).latest
+      applied = commands.apply(edit state, member, change)
+
+      // A correction adds no data unless it withdraws a ring.
+      adds_data = change is not :resize(..) or state.rooms.inbox(member).latest != latest_news
+      if adds_data and not has_room { fail memory.shortage() }
+      applied
     })
   })
 

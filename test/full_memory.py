@@ -16,12 +16,12 @@ import tempfile
 PORT = int(os.environ["PORT"])
 
 # Each mix is the bytes in a word, the rings that each group of four can have, and what its members
-# then send. They all have full lists.
+# then send. They all have full lists, so with pieces to spare a rejected ring is always replaced.
 MIXES = {
     "waiting": (32, 5, None),
     "short-words": (0, 5, None),
     "rings": (32, 50, None),
-    "rejections": (32, 50, "REJECT {ring}"),
+    "rejections": (32, 25, "REJECT {ring}"),
     "talk": (0, 1, "SAY {ring} " + "a" * 500),
 }
 
@@ -42,25 +42,25 @@ def serving(memory, folder):
 class Member:
     def __init__(self, number, name_size=0):
         self.number, self.name = number, f"m{number}".ljust(name_size, "-")
-        self.replies, self.rings = asyncio.Queue(), asyncio.Queue()
 
     async def connect(self, verb):
         # Each has an address of its own, since one address may only join so often.
         source = (f"127.0.{self.number // 200 + 1}.{self.number % 200 + 1}", 0)
         reader, self.writer = await asyncio.open_connection("127.0.0.1", PORT, local_addr=source)
-        self.listener = asyncio.create_task(self.listen(reader))
+        self.replies, self.rings = asyncio.Queue(), asyncio.Queue()
+        self.listener = asyncio.create_task(self.listen(reader, self.replies))
         return await self.change(f"{verb} {self.name} flying geese")
 
-    async def listen(self, reader):
+    async def listen(self, reader, replies):
         with contextlib.suppress(ConnectionError):
             while line := (await reader.readline()).decode():
                 if line.startswith(("OK", "ERR")):
-                    self.replies.put_nowait(line)
+                    replies.put_nowait(line)
                 elif line.startswith("- "):
                     self.listed.append(line)
                 elif line.startswith("* ring") and ": proposed, so" in line:
                     self.rings.put_nowait(line.split()[2][:-1])
-        self.replies.put_nowait("the connection was closed")
+        replies.put_nowait("the connection was closed")
 
     async def change(self, line):
         """Returns whether it was accepted, and keeps the reply's other lines in `listed`."""
@@ -103,9 +103,17 @@ class Group:
             if not await member.change(line.format(ring=ring)):
                 return
 
+    async def tidy_up(self):
+        """Neither of these adds data, so a full server has to accept them."""
+        member = self.members[0]
+        assert await member.change("LIST")
+        for number in [line.split()[2][:-1] for line in member.listed if "99x99" in line][:1]:
+            assert await member.change(f"RESIZE {number} 98x98")
+            assert await member.change(f"DROP {number}")
+
     async def wait_for_rings(self):
         member = self.members[0]
-        while True:
+        while self.rings_due:
             assert await member.change("RINGS")
             if sum("waiting for" in line for line in member.listed) >= self.rings_due:
                 return
@@ -126,7 +134,7 @@ async def fill(word_size, ring_count, line):
                 await group.keep_sending(line)
 
     await asyncio.gather(*(add_groups() for _ in range(10)))
-    return [group for group in groups if group.rings_due]
+    return groups
 
 
 async def fill_and_match(mix, is_killed):
@@ -139,11 +147,11 @@ async def fill_and_match(mix, is_killed):
             print(f"{len(groups)} groups are due {sum(g.rings_due for g in groups)} rings", flush=True)
             assert len(groups) >= 20, "it was full far too soon"
             if not is_killed:
-                return await wait_for_rings()
+                await wait_for_rings()
+                return await groups[0].tidy_up()
 
         with serving("112M", folder):
-            for group in groups:
-                group.members = [Member(group.members[0].number, mix[0])]
+            for group in filter(lambda group: group.rings_due, groups):
                 assert await group.members[0].connect("LOGIN")
             await wait_for_rings()
 

@@ -11,6 +11,8 @@ pub type Version = Int  // The market's version once the change was made.
 pub data Correction { at: Version, listing: ListingId, size: Cut }
 
 pub fn Correction.applied_to(self, handovers: [Handover]) -> List<Handover> {
+  claim ring.have_same_numbers(result, handovers)
+
   handovers.map(handover => {
     var corrected = copy handover
     if handover.piece_id == @listing { corrected.piece.cut = @size }
@@ -40,8 +42,8 @@ pub fn History.clear(edit self) {
 }
 
 // Returns the corrections to a ring's pieces and needs, in the order that they were made.
-pub fn History.corrections_to(self, ring: Ring) -> List<Correction> {
-  ring.handovers
+pub fn History.corrections_to(self, proposed: Ring) -> List<Correction> {
+  proposed.handovers
     .flat_map(handover => [handover.piece_id, handover.need_id])
     .flat_map(id => @corrections.all().under(id).to_list())
     .map((((listing, at), size)) => Correction { at, listing, size })

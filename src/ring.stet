@@ -96,11 +96,14 @@ pub spec fn Ring.has_listing(self, id: ListingId) -> Bool {
 }
 
 // Whether the same pieces go to the same needs, going only by their numbers.
-pub spec fn Ring.has_same_numbers(self, other: Ring) -> Bool {
-  @handovers.size == other.handovers.size and every i in 0..@handovers.size {
-    @handovers[i].piece_id == other.handovers[i].piece_id
-      and @handovers[i].need_id == other.handovers[i].need_id
+pub spec fn have_same_numbers(a: [Handover], b: [Handover]) -> Bool {
+  a.size == b.size and every i in 0..a.size {
+    a[i].piece_id == b[i].piece_id and a[i].need_id == b[i].need_id
   }
+}
+
+pub spec fn Ring.has_same_numbers(self, other: Ring) -> Bool {
+  have_same_numbers(@handovers, other.handovers)
 }
 
 // Whether the same people would hand over the same fabric, wherever each ring is read from.

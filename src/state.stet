@@ -424,6 +424,8 @@ fn State.with_harmless_corrections(self, proposed: Ring) -> Ring {
 
   var listed = copy proposed.handovers, kept = copy proposed
   for correction in @history.corrections_to(proposed) {
+    invariant ring.have_same_numbers(listed, proposed.handovers) and kept.has_same_numbers(proposed)
+
     listed = correction.applied_to(listed)
     kept = @in_place_of(kept, listed, correction.at)
       else @in_place_of(kept, correction.applied_to(kept.handovers), correction.at)
@@ -436,6 +438,8 @@ fn State.with_harmless_corrections(self, proposed: Ring) -> Ring {
 // Returns the ring that these handovers make, unless changing `ring` to it would have ruled it out
 // at that version.
 fn State.in_place_of(self, ring: Ring, handovers: [Handover], at: Version) -> Ring? {
+  claim if result is some(made) { made.handovers == handovers }
+
   changed = try Ring.of(handovers)
   was_rejected = @rings
     .all_with_key(it => it.fingerprint, changed.fingerprint())
@@ -591,6 +595,14 @@ pub fn State.reject(edit self, member: Name, id: RingId) {
 
 fn State.withdraw(edit self, member: Name, id: RingId) {
   claim if (old self).is_valid() { @is_valid() }
+  claim every post_id: rooms.PostId {
+    if @rooms.post_at(post_id) != (old @rooms).post_at(post_id) {
+      (old @rooms).post_at(post_id) is none
+        and @rooms.post_at(post_id) is some(post)
+        and post.ring == id
+        and post.event == :withdrawn(member)
+    }
+  }
 
   var holder = @rings.get(id) else panic("a listing's ring is saved")
   holder.withdraw(member) catch _ {

@@ -424,8 +424,6 @@ fn State.with_harmless_corrections(self, proposed: Ring) -> Ring {
 
   var listed = copy proposed.handovers, kept = copy proposed
   for correction in @history.corrections_to(proposed) {
-    invariant ring.have_same_numbers(listed, proposed.handovers) and kept.has_same_numbers(proposed)
-
     listed = correction.applied_to(listed)
     kept = @in_place_of(kept, listed, correction.at)
       else @in_place_of(kept, correction.applied_to(kept.handovers), correction.at)

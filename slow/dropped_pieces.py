@@ -1,5 +1,5 @@
 #!/usr/bin/env python3
-# Has Dee drop and list red pieces without end, in a guild of 500 whose full lists make each search
+# Has Dee drop and list red pieces without end, in a full guild whose lists make each search
 # slow. Ann has waited longest for red, so she has to get Bo's, and soon.
 #
 #     PROGRAM=path/to/server PORT=7000 slow/dropped_pieces.py
@@ -8,9 +8,7 @@ import sys
 import time
 
 sys.dont_write_bytecode = True
-from full_guild import SHAPES, Member, run_shapes
-
-MEMBERS = 500
+from full_guild import MEMBERS, SHAPES, Member, run_shapes
 
 
 async def list_cotton(member, *listings):
@@ -60,4 +58,4 @@ async def drop_during_searches(shape):
     print(f"Ann and Bo had their ring after {waited:.1f} s")
 
 
-run_shapes({"too-small": SHAPES["too-small"]}, drop_during_searches, 400)
+run_shapes({"too-long": SHAPES["too-long"]}, drop_during_searches, 400)

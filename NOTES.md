@@ -2,7 +2,6 @@
 
 ## Open questions
 - **Should a withdrawn ring that's still possible come back ahead of all others?** The ticket says that its listings are "matched as usual", and also that such a correction never lets a newer need take my turn. They're matched as usual, with my need in its old place. So an older need in my ring goes first, and may get a shorter ring with a newcomer in place of ours (rules 6 and 15).
-- **May a member whose corrections spoil two searches be left out, as a dropper is?** She is, since she could otherwise hold everyone up (rule 9). Her needs keep their places, but a newer need may get what she wanted in that round. A correction that leaves the ring possible spoils nothing.
 
 ## Rules that must always hold
 1. What I'm offered, whole or cut, is my color and material, and at least my size. It's turned sideways only if I allowed that.
@@ -13,7 +12,7 @@
 6. Of the needs that could be in a ring, the one that has waited longest gets its ring first, as the lists stood when the search began.
 7. Only the people in a ring can see it, talk in it or answer it.
 8. If I can have a ring without the members who dropped things, their drops never let a newer need take it from me.
-9. No member can keep the others from being matched.
+9. No member can keep the others from being matched. This doesn't cover the rings with her that her partner has to reject first.
 10. While the server runs, no member has more than 2,000 changes saved in any 24 hours.
 11. Cutting never makes or loses cloth: what I hand over and what I keep fit together into exactly the piece that I listed, with the grain as it was.
 12. My piece is cut only if I marked it `cut` and everyone agreed, and no leftover is listed twice.

@@ -1,8 +1,5 @@
 # Notes
 
-## Open questions
-- **Should a withdrawn ring that's still possible come back ahead of all others?** The ticket says that its listings are "matched as usual", and also that such a correction never lets a newer need take my turn. They're matched as usual, with my need in its old place. So an older need in my ring goes first, and may get a shorter ring with a newcomer in place of ours (rules 6 and 15).
-
 ## Rules that must always hold
 1. What I'm offered, whole or cut, is my color and material, and at least my size. It's turned sideways only if I allowed that.
 2. In a ring, I give exactly one piece of my own and get exactly one.
@@ -16,10 +13,9 @@
 10. While the server runs, no member has more than 2,000 changes saved in any 24 hours.
 11. Cutting never makes or loses cloth: what I hand over and what I keep fit together into exactly the piece that I listed, with the grain as it was.
 12. My piece is cut only if I marked it `cut` and everyone agreed, and no leftover is listed twice.
-13. Correcting a size never costs me my place in line, and never changes the listing's fabric, its `cut` or its `turn`.
+13. Correcting a size never changes a listing's fabric, its `cut` or its `turn`, and every need keeps its place in line. A ring that it withdraws has no priority: the oldest need still gets its shortest ring, even with a newcomer.
 14. Nobody else can correct my listing.
-15. A correction that leaves my ring possible never lets a newer need take my turn.
-16. If the server accepted our listings and we can have a ring, it gets matched, with the same memory and after a restart too.
+15. If the server accepted our listings and we can have a ring, it gets matched, with the same memory and after a restart too.
 
 ## Other rules
 - A ring is "unchanged" when the same people would hand the same people the same color, material and size, whether it's whole or cut from any piece. A 10x24 isn't a 24x10, since the grain differs. A rejection lasts forever.

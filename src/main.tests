@@ -14,19 +14,35 @@ fn with_server(scenario: fn()) {
   scenarios.run(main, settings: ["--listen", "127.0.0.1:8090"], scenario)
 }
 
+// ## Connections
+
 // Returns what arrives on the named connection within two seconds of sending it `text`.
 fn exchange(connection: Str, text: Str) -> Text {
   write_bytes(connection, text, 2s).bytes().utf8_lossy().trim_end()
 }
+
+fn listen(connection: Str) -> Text { exchange(connection, "") }
 
 // Returns the reply to a command, without any news that came with it.
 fn send(connection: Str, line: Str) -> Text {
   exchange(connection, "{line}\n").lines().filter(each => not each.starts_with("* ")).join("\n")
 }
 
-fn dial(connection: Str) {
-  expect exchange(connection, "").starts_with("Fabric Swap Circles")
+// Sends the lines together, and returns the last line of each one's reply.
+fn send_all(connection: Str, lines: [Text]) -> List<Text> {
+  text = lines.join("\n") + "\n"
+  reply_ends(write_bytes_until(connection, text, 1m, got => reply_ends(got).size == lines.size))
 }
+
+fn reply_ends(reply: scenarios.Reply) -> List<Text> {
+  reply.bytes()
+    .utf8_lossy()
+    .lines()
+    .filter(line => line.starts_with("OK") or line.starts_with("ERR"))
+    .map(line => Text(line))
+}
+
+fn dial(connection: Str) { expect listen(connection).starts_with("Fabric Swap Circles") }
 
 // Joins the guild on a connection that has the member's name.
 fn join(name: Str) {
@@ -37,6 +53,61 @@ fn join(name: Str) {
 fn log_in(connection: Str, name: Str) -> Text {
   dial(connection)
   send(connection, "LOGIN {name} flying geese")
+}
+
+// Logs in on a new connection, and returns the news that was waiting.
+fn news_at_login(connection: Str, name: Str) -> Text {
+  dial(connection)
+  text = exchange(connection, "LOGIN {name} flying geese\n")
+  (text.strip_prefix("OK welcome, {name}") else panic("the login failed")).trim()
+}
+
+// ## Setting members up
+
+// Has a new member send these lines, none of which may be refused, and gives a ring time to open.
+fn join_and_send(name: Str, lines: [Text]) {
+  join(name)
+  expect send_all(name, lines).count(reply => reply.starts_with("OK")) == lines.size
+  wait(2s)
+}
+
+// The lines that list one piece of cotton and one need.
+fn cotton(has: Str, needs: Str, size: Str = "10x20") -> List<Text> {
+  ["HAVE {has} cotton {size}", "NEED {needs} cotton {size}"]
+}
+
+// Opens ring 1, between Ann and Bo.
+fn open_pair() {
+  join_and_send("ann", cotton(has: "red", needs: "blue"))
+  join_and_send("bo", cotton(has: "blue", needs: "red"))
+}
+
+const pair_handovers = """
+  * ring 1: ann hands bo red cotton 10x20 (piece 1 for need 4)
+  * ring 1: bo hands ann blue cotton 10x20 (piece 3 for need 2)
+  """
+
+const pair_proposed = "* ring 1: proposed, so AGREE 1 or REJECT 1\n{pair_handovers}"
+const pair_swapped = "* ring 1: everyone has agreed, so it's a swap\n{pair_handovers}"
+
+// Ann has reds of these sizes and needs Bo's linen, and Bo needs red.
+fn offer_reds(reds: [Str], needed: Str = "10x10", linen: Str = "9x9") {
+  join_and_send("ann", reds.map(red => "HAVE red cotton {red}") + ["NEED blue linen 9x9"])
+  join_and_send("bo", ["HAVE blue linen {linen}", "NEED red cotton {needed}"])
+}
+
+// Ann's list after `offer_reds(["44x36 cut"])`.
+const uncut_list = """
+  - piece 1: red cotton 44x36 cut (in ring 1)
+  - need 2: blue linen 9x9 (in ring 1)
+  OK
+  """
+
+// Returns what SHOW tells Ann of a ring's handovers.
+fn shown(ring_id: Int) -> List<Text> {
+  send("ann", "SHOW {ring_id}")
+    .lines()
+    .filter_map(line => line.strip_prefix("- ring {ring_id}: ").map(rest => Text(rest)))
 }
 
 // ## Joining and logging in
@@ -141,6 +212,32 @@ test "a stranger can't list anything" {
   })
 }
 
+test "a size with a sign or an exponent is refused, and changes nothing" {
+  with_server(() => {
+    join_and_send("ann", ["HAVE red cotton 18x22"])
+    saved = stored_rows()
+    for line in [
+      "HAVE red cotton 1e2x5",
+      "NEED red cotton 5x1e-2",
+      "HAVE red cotton +5x5",
+      "RESIZE 1 1E2x5",
+    ] {
+      expect send("ann", line) == Refusal.size.line()
+    }
+
+    expect stored_rows() == saved
+    for (typed, size) in [
+      (".5x5", "0.5x5"),
+      ("09x9", "9x9"),
+      ("9X9", "9x9"),
+      ("2.5000x9", "2.5x9"),
+    ] {
+      expect send("ann", "RESIZE 1 {typed}") == "OK"
+      expect send("ann", "LIST") == "- piece 1: red cotton {size}\nOK"
+    }
+  })
+}
+
 test "a member may list fifty pieces and fifty needs" {
   with_server(() => {
     for name in ["ann", "bo"] { join(name) }
@@ -192,20 +289,6 @@ test "short of memory, only the changes that add data are refused" {
 
 // ## A member's day
 
-// Sends the lines together, and returns the last line of each one's reply.
-fn send_all(connection: Str, lines: [Text]) -> List<Text> {
-  text = lines.join("\n") + "\n"
-  reply_ends(write_bytes_until(connection, text, 1m, got => reply_ends(got).size == lines.size))
-}
-
-fn reply_ends(reply: scenarios.Reply) -> List<Text> {
-  reply.bytes()
-    .utf8_lossy()
-    .lines()
-    .filter(line => line.starts_with("OK") or line.starts_with("ERR"))
-    .map(line => Text(line))
-}
-
 test "a member may make 2,000 changes a day over all of her connections, and nobody else is slowed" {
   with_server(() => {
     for name in ["ann", "bo"] { join(name) }
@@ -250,10 +333,10 @@ fn use_up_day(connection: Str) {
 
 test "past her day's limit nothing is saved, but she still looks, hears and is offered rings" {
   with_server(() => {
-    trade("ann", "red", "blue")
+    join_and_send("ann", cotton(has: "red", needs: "blue"))
     use_up_day("ann")
 
-    trade("bo", "blue", "red")
+    join_and_send("bo", cotton(has: "blue", needs: "red"))
     wait(2s)
     expect listen("ann") == pair_proposed
     expect send("ann", "SHOW 1").starts_with("- ring 1 (ann, bo): waiting for ann, bo\n")
@@ -344,18 +427,11 @@ test "a change that was slow to save counts for a day from when it was saved" {
 
 // ## Finding rings
 
-// Has a new member list one piece of cotton and one need.
-fn trade(name: Str, has: Str, needs: Str) {
-  join(name)
-  expect send(name, "HAVE {has} cotton 10x20").starts_with("OK piece")
-  expect send(name, "NEED {needs} cotton 10x20").starts_with("OK need")
-}
-
 test "three members who can't swap in pairs are put in a ring, which only they can see" {
   with_server(() => {
-    trade("ann", "red", "gold")
-    trade("bo", "blue", "red")
-    trade("di", "pink", "red")
+    join_and_send("ann", cotton(has: "red", needs: "gold"))
+    join_and_send("bo", cotton(has: "blue", needs: "red"))
+    join_and_send("di", cotton(has: "pink", needs: "red"))
     join("cy")
     _ = send("cy", "HAVE gold cotton 12x24\nNEED blue cotton 20x10")
     wait(2s)
@@ -379,7 +455,7 @@ test "three members who can't swap in pairs are put in a ring, which only they c
 
 test "a ring that couldn't be saved is opened once the disk has room" {
   with_server(() => {
-    trade("ann", "red", "blue")
+    join_and_send("ann", cotton(has: "red", needs: "blue"))
     join("bo")
     wait(2s)
     _ = send("bo", "HAVE blue cotton 10x20\nNEED red cotton 10x20")
@@ -411,10 +487,10 @@ test "more rings than one search can open are all opened, with no further change
 
 test "a listing is matched even if it comes while a round is being saved" {
   with_server(() => {
-    trade("cy", "gold", "pink")
+    join_and_send("cy", cotton(has: "gold", needs: "pink"))
     join("di")
     _ = send("di", "HAVE pink cotton 10x20")
-    trade("ann", "red", "blue")
+    join_and_send("ann", cotton(has: "red", needs: "blue"))
     join("bo")
     _ = send("bo", "HAVE blue cotton 10x20")
     wait(3s)
@@ -545,13 +621,6 @@ test "whatever those ahead of them do, two members who can swap soon get their r
 
 // ## Answering
 
-// Opens ring 1, between Ann and Bo.
-fn open_pair() {
-  trade("ann", "red", "blue")
-  trade("bo", "blue", "red")
-  wait(2s)
-}
-
 test "a swap waits for everyone, and then takes its pieces and needs off the lists" {
   with_server(() => {
     open_pair()
@@ -589,7 +658,7 @@ test "a rejected ring doesn't come back after a restart or a new listing, but a 
 test "after a rejection, the piece goes to whoever has waited longest" {
   with_server(() => {
     open_pair()
-    for name in ["cy", "di"] { trade(name, "blue", "red") }
+    for name in ["cy", "di"] { join_and_send(name, cotton(has: "blue", needs: "red")) }
     expect send("bo", "REJECT 1") == "OK"
     wait(2s)
     expect send("cy", "RINGS") == "- ring 2 (ann, cy): waiting for ann, cy\nOK"
@@ -638,23 +707,6 @@ test "a swap is whole when its connection is reset during a slow save" {
 }
 
 // ## News
-
-const pair_handovers = """
-  * ring 1: ann hands bo red cotton 10x20 (piece 1 for need 4)
-  * ring 1: bo hands ann blue cotton 10x20 (piece 3 for need 2)
-  """
-
-const pair_proposed = "* ring 1: proposed, so AGREE 1 or REJECT 1\n{pair_handovers}"
-const pair_swapped = "* ring 1: everyone has agreed, so it's a swap\n{pair_handovers}"
-
-fn listen(connection: Str) -> Text { exchange(connection, "") }
-
-// Logs in on a new connection, and returns the news that was waiting.
-fn news_at_login(connection: Str, name: Str) -> Text {
-  dial(connection)
-  text = exchange(connection, "LOGIN {name} flying geese\n")
-  (text.strip_prefix("OK welcome, {name}") else panic("the login failed")).trim()
-}
 
 test "a ring's members, and nobody else, hear of each step as it happens" {
   with_server(() => {
@@ -871,25 +923,6 @@ test "only a piece can be marked cut, and only once" {
   })
 }
 
-// Ann lists her reds and needs Bo's linen, and Bo needs red.
-fn list_reds(reds: [Str], needed: Str = "10x10", linen: Str = "9x9") {
-  for name in ["ann", "bo"] { join(name) }
-  for red in reds {
-    expect send("ann", "HAVE red cotton {red}").starts_with("OK piece")
-  }
-
-  _ = send("ann", "NEED blue linen 9x9")
-  expect not send("bo", "HAVE blue linen {linen}\nNEED red cotton {needed}").contains("ERR")
-  wait(2s)
-}
-
-// Returns what SHOW tells Ann of a ring's handovers.
-fn shown(ring_id: Int) -> List<Text> {
-  send("ann", "SHOW {ring_id}")
-    .lines()
-    .filter_map(line => line.strip_prefix("- ring {ring_id}: ").map(rest => Text(rest)))
-}
-
 test "news of a cut says what she hands over and what she keeps" {
   handovers = """
     * ring 1: ann hands bo red cotton 10x10 (cut from piece 1 for need 4)
@@ -897,7 +930,7 @@ test "news of a cut says what she hands over and what she keeps" {
     * ring 1: bo hands ann blue linen 9x9 (piece 3 for need 2)
     """
   with_server(() => {
-    list_reds(["44x36 cut"])
+    offer_reds(["44x36 cut"])
     expect listen("bo") == "* ring 1: proposed, so AGREE 1 or REJECT 1\n{handovers}"
     expect send("ann", "AGREE 1") == "OK"
     expect exchange("bo", "AGREE 1\n").ends_with("so it's a swap\n{handovers}")
@@ -917,7 +950,7 @@ test "SHOW has each kind of cut" {
     ("42x2.5 cut", "10x2", "10x2.5 (cut from piece 1 for need 4)", "32x2.5"),
   )
   with_server(() => {
-    list_reds([red], needed)
+    offer_reds([red], needed)
     expect shown(1) == [
       "ann hands bo red cotton {handed}",
       "ann keeps red cotton {kept}",
@@ -929,7 +962,7 @@ test "SHOW has each kind of cut" {
 test "a piece goes whole if it isn't marked, or if only slivers would be left" {
   (size, mark) = each(("11x11", "cut"), ("44x36", ""))
   with_server(() => {
-    list_reds(["{size} {mark}"])
+    offer_reds(["{size} {mark}"])
     expect shown(1) == [
       "ann hands bo red cotton {size} (piece 1 for need 4)",
       "bo hands ann blue linen 9x9 (piece 3 for need 2)",
@@ -942,14 +975,14 @@ test "a piece goes whole if it isn't marked, or if only slivers would be left" {
 
 test "a piece isn't cut sideways unless she allows it" {
   with_server(() => {
-    list_reds(["12x30 cut"], "24x10")
+    offer_reds(["12x30 cut"], "24x10")
     expect send("ann", "RINGS") == "OK"
   })
 }
 
 test "a rejected size isn't offered again from any piece, but a newer need's size is" {
   with_server(() => {
-    list_reds(["44x36 cut"])
+    offer_reds(["44x36 cut"])
     expect send("bo", "REJECT 1") == "OK"
     expect send("ann", "LIST") == "- piece 1: red cotton 44x36 cut\n- need 2: blue linen 9x9\nOK"
     _ = send("ann", "HAVE red cotton 22x18 cut\nHAVE red cotton 10x10")
@@ -967,7 +1000,7 @@ test "a rejected size isn't offered again from any piece, but a newer need's siz
 
 test "her smallest piece is offered, whether or not it may be cut" {
   with_server(() => {
-    list_reds(["44x72", "22x18 cut", "18x22"])
+    offer_reds(["44x72", "22x18 cut", "18x22"])
     expect shown(1)[..2] == [
       "ann hands bo red cotton 10x10 (cut from piece 2 for need 6)",
       "ann keeps red cotton 22x8 and 12x10",
@@ -975,18 +1008,12 @@ test "her smallest piece is offered, whether or not it may be cut" {
   })
 
   with_server(() => {
-    list_reds(["44x72", "22x18 cut", "18x22", "12x12"])
+    offer_reds(["44x72", "22x18 cut", "18x22", "12x12"])
     expect shown(1)[0] == "ann hands bo red cotton 12x12 (piece 4 for need 7)"
   })
 }
 
 // ## Leftovers
-
-const uncut_list = """
-  - piece 1: red cotton 44x36 cut (in ring 1)
-  - need 2: blue linen 9x9 (in ring 1)
-  OK
-  """
 
 const leftover_list = "- piece 5: red cotton 44x26 cut\n- piece 6: red cotton 34x10 cut\nOK"
 
@@ -994,7 +1021,7 @@ test "leftovers are listed once everyone agrees, in the order shown, and outlast
   (first, last) = each(("ann", "bo"), ("bo", "ann"))
   (linen, bo_list) = each(("9x9", "OK"), ("9x20 cut", "- piece 7: blue linen 9x11 cut\nOK"))
   with_server(() => {
-    list_reds(["44x36 cut"], linen: linen)
+    offer_reds(["44x36 cut"], linen: linen)
     expect send(first, "AGREE 1") == "OK"
     expect send("ann", "LIST") == uncut_list
     expect send(last, "AGREE 1") == "OK"
@@ -1011,7 +1038,7 @@ test "leftovers are listed once everyone agrees, in the order shown, and outlast
 
 test "a piece serves one ring at a time, and its leftovers are matched with nothing more sent" {
   with_server(() => {
-    list_reds(["44x36 cut"])
+    offer_reds(["44x36 cut"])
     join("cy")
     _ = send("ann", "NEED green wool 9x9")
     _ = send("cy", "HAVE green wool 9x9\nNEED red cotton 10x10")
@@ -1034,7 +1061,7 @@ test "leftovers never take her past fifty pieces, and one that isn't listed take
     (48, "- piece 53: red cotton 44x2 cut\n- piece 54: red cotton 34x10 cut"),
   )
   with_server(() => {
-    list_reds(["44x12 cut"])
+    offer_reds(["44x12 cut"])
     _ = send_all("ann", List.filled(others, Text("HAVE tan wool 1x1")))
     for name in ["ann", "bo"] { expect send(name, "AGREE 1") == "OK" }
 
@@ -1048,7 +1075,7 @@ test "leftovers never take her past fifty pieces, and one that isn't listed take
 
 test "leftovers use none of her minute or her day" {
   with_server(() => {
-    list_reds(["44x36 cut"])
+    offer_reds(["44x36 cut"])
     for _ in 0..6 {
       _ = send_all("ann", List.filled(283, Text("DROP 0")))
       wait(61s)
@@ -1064,7 +1091,7 @@ test "leftovers use none of her minute or her day" {
 
 test "when agreements come at once, even twice, the leftovers are listed once" {
   with_server(() => {
-    list_reds(["44x36 cut"])
+    offer_reds(["44x36 cut"])
     _ = log_in("phone", "bo")
     replies =
       simulate(only: [], () => tasks.map(["ann", "bo", "phone"], who => send(who, "AGREE 1")))
@@ -1075,7 +1102,7 @@ test "when agreements come at once, even twice, the leftovers are listed once" {
 
 test "when a new piece and a leftover want her last place at once, one of them gets it" {
   with_server(() => {
-    list_reds(["44x36 cut"])
+    offer_reds(["44x36 cut"])
     _ = send_all("ann", List.filled(48, Text("HAVE tan wool 1x1")))
     expect send("ann", "AGREE 1") == "OK"
     (agreed, added) = simulate(
@@ -1090,7 +1117,7 @@ test "when a new piece and a leftover want her last place at once, one of them g
 
 test "whatever fails, a swap is saved with its leftovers or not at all" {
   with_server(() => {
-    list_reds(["44x36 cut"])
+    offer_reds(["44x36 cut"])
     expect send("ann", "AGREE 1") == "OK"
     reply = simulate(() => send("bo", "AGREE 1"))
 
@@ -1104,13 +1131,6 @@ test "whatever fails, a swap is saved with its leftovers or not at all" {
 }
 
 // ## Correcting a size
-
-// Has a new member send these lines, none of which may be refused.
-fn join_and_send(name: Str, lines: [Text]) {
-  join(name)
-  expect send_all(name, lines).count(reply => reply.starts_with("OK")) == lines.size
-  wait(2s)
-}
 
 test "a correction changes only the size, uses no number, and outlasts a power failure" {
   corrected = "- piece 1: red cotton 17.5x21 cut\n- need 2: blue linen 20x12 turn\nOK"
@@ -1146,7 +1166,7 @@ test "a corrected need keeps its place in line" {
 
 test "a corrected piece is matched with nothing more sent, and its leftovers can be corrected" {
   with_server(() => {
-    list_reds(["4x36 cut"])
+    offer_reds(["4x36 cut"])
     wait(5s)
     expect send("ann", "RINGS") == "OK"
     expect send("ann", "RESIZE 1 44x36") == "OK"
@@ -1203,7 +1223,7 @@ test "a correction is refused for its words, then its size, then its number, and
 
 test "a correction that's refused, or is to the same size, withdraws nothing" {
   with_server(() => {
-    list_reds(["44x36 cut"])
+    offer_reds(["44x36 cut"])
     expect send("bo", "AGREE 1") == "OK"
     for rest in ["1 5x5", "1 43x35", "1 45x37", "2 8x8", "2 10x10"] {
       expect send("bo", "RESIZE {rest}") == Refusal.missing.line()
@@ -1261,32 +1281,6 @@ test "whatever fails, a listing has its old size or its new one, and a confirmed
     listed = send("reader", "LIST")
     expect listed == "- need 1: blue linen 20x12 turn\nOK"
       or (listed == "- need 1: blue linen 24x12 turn\nOK" and reply != "OK")
-  })
-}
-
-test "a size with a sign or an exponent is refused, and changes nothing" {
-  with_server(() => {
-    join_and_send("ann", ["HAVE red cotton 18x22"])
-    saved = stored_rows()
-    for line in [
-      "HAVE red cotton 1e2x5",
-      "NEED red cotton 5x1e-2",
-      "HAVE red cotton +5x5",
-      "RESIZE 1 1E2x5",
-    ] {
-      expect send("ann", line) == Refusal.size.line()
-    }
-
-    expect stored_rows() == saved
-    for (typed, size) in [
-      (".5x5", "0.5x5"),
-      ("09x9", "9x9"),
-      ("9X9", "9x9"),
-      ("2.5000x9", "2.5x9"),
-    ] {
-      expect send("ann", "RESIZE 1 {typed}") == "OK"
-      expect send("ann", "LIST") == "- piece 1: red cotton {size}\nOK"
-    }
   })
 }
 
@@ -1393,7 +1387,7 @@ test "when the last agreement and a correction come at once, exactly one counts"
 
 test "whatever fails, a correction is saved with its withdrawal or not at all" {
   with_server(() => {
-    list_reds(["44x36 cut"])
+    offer_reds(["44x36 cut"])
     reply = simulate(() => send("ann", "RESIZE 1 5x5"))
 
     wait(10s)

@@ -110,6 +110,26 @@ fn shown(ring_id: Int) -> List<Text> {
     .filter_map(line => line.strip_prefix("- ring {ring_id}: ").map(rest => Text(rest)))
 }
 
+// ## Failures
+
+// Sends a line while anything may fail, or with just the faults in `replay`. Ann's RINGS and LIST
+// must then be `saved`, or may be `unsaved` if the line wasn't confirmed.
+fn check_saved_whole(
+  connection: Str,
+  line: Str,
+  saved: (Text, Text),
+  unsaved: (Text, Text),
+  replay: Str = "",
+) {
+  reply = simulate(replay: replay, () => send(connection, line))
+
+  // A save that's still under way mustn't land between the two reads.
+  wait(10s)
+  _ = log_in("reader", "ann")
+  seen = (send("reader", "RINGS"), send("reader", "LIST"))
+  expect seen == saved or (seen == unsaved and reply != "OK")
+}
+
 // ## Joining and logging in
 
 test "a name stays taken after a power failure" {
@@ -682,18 +702,17 @@ test "when the last agreement and a rejection come at once, exactly one counts" 
 
 // With no `replay`, it tries faults of every kind.
 fn check_swap_is_whole(replay: Str = "") {
+  held = "- piece 1: red cotton 10x20 (in ring 1)\n- need 2: blue cotton 10x20 (in ring 1)\nOK"
   with_server(() => {
     open_pair()
     expect send("ann", "AGREE 1") == "OK"
-    reply = simulate(replay: replay, () => send("bo", "AGREE 1"))
-
-    // A save that's still under way mustn't land between the two reads.
-    wait(10s)
-    _ = log_in("reader", "ann")
-    seen = (send("reader", "RINGS"), send("reader", "LIST").count("(in ring 1)"))
-    was_saved = seen == ("- ring 1 (ann, bo): swapped\nOK", 0)
-    was_dropped = seen == ("- ring 1 (ann, bo): waiting for bo\nOK", 2)
-    expect was_saved or (was_dropped and reply != "OK")
+    check_saved_whole(
+      "bo",
+      "AGREE 1",
+      saved: ("- ring 1 (ann, bo): swapped\nOK", "OK"),
+      unsaved: ("- ring 1 (ann, bo): waiting for bo\nOK", held),
+      replay: replay,
+    )
   })
 }
 
@@ -1119,14 +1138,12 @@ test "whatever fails, a swap is saved with its leftovers or not at all" {
   with_server(() => {
     offer_reds(["44x36 cut"])
     expect send("ann", "AGREE 1") == "OK"
-    reply = simulate(() => send("bo", "AGREE 1"))
-
-    wait(10s)
-    _ = log_in("reader", "ann")
-    seen = (send("reader", "RINGS"), send("reader", "LIST"))
-    was_saved = seen == ("- ring 1 (ann, bo): swapped\nOK", leftover_list)
-    was_dropped = seen == ("- ring 1 (ann, bo): waiting for bo\nOK", uncut_list)
-    expect was_saved or (was_dropped and reply != "OK")
+    check_saved_whole(
+      "bo",
+      "AGREE 1",
+      saved: ("- ring 1 (ann, bo): swapped\nOK", leftover_list),
+      unsaved: ("- ring 1 (ann, bo): waiting for bo\nOK", uncut_list),
+    )
   })
 }
 
@@ -1274,13 +1291,12 @@ test "when a correction comes as its ring opens, the ring is withdrawn or never 
 test "whatever fails, a listing has its old size or its new one, and a confirmed one is kept" {
   with_server(() => {
     join_and_send("ann", ["NEED blue linen 24x12 turn"])
-    reply = simulate(() => send("ann", "RESIZE 1 20x12"))
-
-    wait(10s)
-    _ = log_in("reader", "ann")
-    listed = send("reader", "LIST")
-    expect listed == "- need 1: blue linen 20x12 turn\nOK"
-      or (listed == "- need 1: blue linen 24x12 turn\nOK" and reply != "OK")
+    check_saved_whole(
+      "ann",
+      "RESIZE 1 20x12",
+      saved: ("OK", "- need 1: blue linen 20x12 turn\nOK"),
+      unsaved: ("OK", "- need 1: blue linen 24x12 turn\nOK"),
+    )
   })
 }
 
@@ -1388,14 +1404,12 @@ test "when the last agreement and a correction come at once, exactly one counts"
 test "whatever fails, a correction is saved with its withdrawal or not at all" {
   with_server(() => {
     offer_reds(["44x36 cut"])
-    reply = simulate(() => send("ann", "RESIZE 1 5x5"))
-
-    wait(10s)
-    _ = log_in("reader", "ann")
-    seen = (send("reader", "RINGS"), send("reader", "LIST"))
     corrected = "- piece 1: red cotton 5x5 cut\n- need 2: blue linen 9x9\nOK"
-    was_saved = seen == ("- ring 1 (ann, bo): withdrawn by ann\nOK", corrected)
-    was_dropped = seen == ("- ring 1 (ann, bo): waiting for ann, bo\nOK", uncut_list)
-    expect was_saved or (was_dropped and reply != "OK")
+    check_saved_whole(
+      "ann",
+      "RESIZE 1 5x5",
+      saved: ("- ring 1 (ann, bo): withdrawn by ann\nOK", corrected),
+      unsaved: ("- ring 1 (ann, bo): waiting for ann, bo\nOK", uncut_list),
+    )
   })
 }

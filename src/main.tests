@@ -112,17 +112,9 @@ fn shown(ring_id: Int) -> List<Text> {
 
 // ## Failures
 
-// Sends a line while anything may fail, or with just the faults in `replay`. Ann's RINGS and LIST
-// must then be `saved`, or may be `unsaved` if the line wasn't confirmed.
-fn check_saved_whole(
-  connection: Str,
-  line: Str,
-  saved: (Text, Text),
-  unsaved: (Text, Text),
-  replay: Str = "",
-) {
-  reply = simulate(replay: replay, () => send(connection, line))
-
+// Ann's RINGS and LIST must be as they are once a change is `saved`. Unless its `reply` confirmed
+// it, they may also be as they were.
+fn check_saved_whole(reply: Str, saved: (Text, Text), unsaved: (Text, Text)) {
   // A save that's still under way mustn't land between the two reads.
   wait(10s)
   _ = log_in("reader", "ann")
@@ -700,29 +692,46 @@ test "when the last agreement and a rejection come at once, exactly one counts" 
   })
 }
 
-// With no `replay`, it tries faults of every kind.
-fn check_swap_is_whole(replay: Str = "") {
+fn check_swap_is_whole(send_last_agreement: fn() -> Text) {
   held = "- piece 1: red cotton 10x20 (in ring 1)\n- need 2: blue cotton 10x20 (in ring 1)\nOK"
   with_server(() => {
     open_pair()
     expect send("ann", "AGREE 1") == "OK"
     check_saved_whole(
-      "bo",
-      "AGREE 1",
+      send_last_agreement(),
       saved: ("- ring 1 (ann, bo): swapped\nOK", "OK"),
       unsaved: ("- ring 1 (ann, bo): waiting for bo\nOK", held),
-      replay: replay,
     )
   })
 }
 
 test "whatever fails, a swap happens whole or not at all, and a confirmed one is kept" {
-  check_swap_is_whole()
+  check_swap_is_whole(() => simulate(() => send("bo", "AGREE 1")))
+}
+
+// Returns while Bo's agreement is being saved.
+fn begin_slow_agreement() {
+  _ = send("bo", "LIST")  // Otherwise the slow save would be of what he's been told.
+  set_disk_fault(:slow(700ms))
+  expect write_bytes("bo", "AGREE 1\n", 400ms).bytes().is_empty()
 }
 
 test "a swap is whole when its connection is reset during a slow save" {
-  steps = "random_fault(step, 1), random_fault(step, 2), random_fault(step, 5)"
-  check_swap_is_whole("{steps}, order(4140709472), dice(229871)")
+  check_swap_is_whole(() => {
+    begin_slow_agreement()
+    close("bo")
+    ""
+  })
+}
+
+test "a swap is whole when the power fails during a slow save" {
+  check_swap_is_whole(() => {
+    begin_slow_agreement()
+    power_loss()
+    set_disk_fault(:ok)
+    start([])
+    ""
+  })
 }
 
 // ## News
@@ -1139,8 +1148,7 @@ test "whatever fails, a swap is saved with its leftovers or not at all" {
     offer_reds(["44x36 cut"])
     expect send("ann", "AGREE 1") == "OK"
     check_saved_whole(
-      "bo",
-      "AGREE 1",
+      simulate(() => send("bo", "AGREE 1")),
       saved: ("- ring 1 (ann, bo): swapped\nOK", leftover_list),
       unsaved: ("- ring 1 (ann, bo): waiting for bo\nOK", uncut_list),
     )
@@ -1292,8 +1300,7 @@ test "whatever fails, a listing has its old size or its new one, and a confirmed
   with_server(() => {
     join_and_send("ann", ["NEED blue linen 24x12 turn"])
     check_saved_whole(
-      "ann",
-      "RESIZE 1 20x12",
+      simulate(() => send("ann", "RESIZE 1 20x12")),
       saved: ("OK", "- need 1: blue linen 20x12 turn\nOK"),
       unsaved: ("OK", "- need 1: blue linen 24x12 turn\nOK"),
     )
@@ -1406,8 +1413,7 @@ test "whatever fails, a correction is saved with its withdrawal or not at all" {
     offer_reds(["44x36 cut"])
     corrected = "- piece 1: red cotton 5x5 cut\n- need 2: blue linen 9x9\nOK"
     check_saved_whole(
-      "ann",
-      "RESIZE 1 5x5",
+      simulate(() => send("ann", "RESIZE 1 5x5")),
       saved: ("- ring 1 (ann, bo): withdrawn by ann\nOK", corrected),
       unsaved: ("- ring 1 (ann, bo): waiting for ann, bo\nOK", uncut_list),
     )

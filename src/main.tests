@@ -55,11 +55,15 @@ pub fn news_at_login(connection: Str, name: Str) -> Text {
 
 // ## Setting members up
 
-// Has a new member send these lines, none of which may be refused, and gives a ring time to open.
+// Sends these lines, none of which may be refused, and gives a ring time to open.
+pub fn send_and_wait(connection: Str, lines: [Text]) {
+  expect send_all(connection, lines).count(reply => reply.starts_with("OK")) == lines.size
+  wait(2s)
+}
+
 pub fn join_and_send(name: Str, lines: [Text]) {
   join(name)
-  expect send_all(name, lines).count(reply => reply.starts_with("OK")) == lines.size
-  wait(2s)
+  send_and_wait(name, lines)
 }
 
 // The lines that list one piece of cotton and one need.
@@ -80,6 +84,15 @@ const pair_handovers = """
 
 pub const pair_proposed = "* ring 1: proposed, so AGREE 1 or REJECT 1\n{pair_handovers}"
 pub const pair_swapped = "* ring 1: everyone has agreed, so it's a swap\n{pair_handovers}"
+
+// Opens rings 1 and 2, which are alike, between Ann and Bo.
+pub fn open_twins() {
+  for name in ["ann", "bo"] { join(name) }
+  for _ in 0..2 {
+    send_and_wait("ann", cotton(has: "red", needs: "blue", size: "9x9"))
+    send_and_wait("bo", cotton(has: "blue", needs: "red", size: "9x9"))
+  }
+}
 
 // Ann has reds of these sizes and needs Bo's linen, and Bo needs red.
 pub fn offer_reds(reds: [Str], needed: Str = "10x10", linen: Str = "9x9") {

@@ -2,7 +2,7 @@
 import tasks
 import server/scenarios { close, power_loss, set_disk_fault, start, wait, write_bytes }
 import ../main {
-  check_saved_whole, cotton, join, join_and_send, log_in, open_pair, send, with_server,
+  check_saved_whole, cotton, join, join_and_send, log_in, open_pair, open_twins, send, with_server,
 }
 import ../refusal { Refusal }
 
@@ -50,6 +50,20 @@ test "after a rejection, the piece goes to whoever has waited longest" {
     wait(2s)
     expect send("cy", "RINGS") == "- ring 2 (ann, cy): waiting for ann, cy\nOK"
     expect send("di", "RINGS") == "OK"
+  })
+}
+
+test "rejecting a ring leaves its twin open, and the twin's swap doesn't undo the rejection" {
+  rejected = "- ring 1 (ann, bo): rejected by ann"
+  with_server(() => {
+    open_twins()
+    expect send("ann", "REJECT 1") == "OK"
+    expect send("ann", "RINGS") == "{rejected}\n- ring 2 (ann, bo): waiting for ann, bo\nOK"
+
+    for name in ["ann", "bo"] { expect send(name, "AGREE 2") == "OK" }
+    wait(5s)
+    expect send("ann", "RINGS") == "{rejected}\n- ring 2 (ann, bo): swapped\nOK"
+    expect send("ann", "LIST") == "- piece 1: red cotton 9x9\n- need 2: blue cotton 9x9\nOK"
   })
 }
 

@@ -2,6 +2,7 @@
 import tasks
 import server/scenarios { power_loss, start, wait, write_bytes }
 import ../main { dial, exchange, join, log_in, send, with_server }
+import ../protocol
 import ../refusal { Refusal }
 
 with scenarios
@@ -14,6 +15,20 @@ test "a name stays taken after a power failure" {
     dial("other")
     expect send("other", "JOIN Ann log cabin 7") == Refusal.taken.line()
     expect log_in("again", "Ann") == "OK welcome, ann"
+  })
+}
+
+test "a stranger may ask for help, and a second word in her name goes into her password" {
+  with_server(() => {
+    for connection in ["mary", "right", "wrong"] { dial(connection) }
+    expect send("mary", "HELP") == protocol.help
+    expect send("mary", "LIST") == Refusal.stranger.line()
+    expect send("mary", "JOIN Mary Ann flying geese") == "OK welcome, mary"
+    expect send("right", "LOGIN MARY Ann flying geese") == "OK welcome, mary"
+
+    reply = write_bytes("wrong", "LOGIN mary flying geese\n", 2s)
+    expect reply.bytes() == "{Refusal.login.line()}\n"
+    expect reply.is_closed()
   })
 }
 

@@ -2,7 +2,7 @@
 import sim
 import tasks
 import server/scenarios { set_disk_fault, wait }
-import ../main { cotton, join, join_and_send, send, with_server }
+import ../main { cotton, join, join_and_send, send, send_and_wait, shown, with_server }
 import ../refusal { Refusal }
 
 with scenarios
@@ -30,6 +30,20 @@ test "three members who can't swap in pairs are put in a ring, which only they c
     expect send("ann", "LIST").starts_with("- piece 1: red cotton 10x20 (in ring 1)\n")
     expect send("di", "RINGS") == "OK"
     expect send("di", "SHOW 1") == Refusal.missing.line()
+  })
+}
+
+test "words match however their capitals and accents are typed, but navy isn't blue" {
+  with_server(() => {
+    join_and_send("ann", ["HAVE ÉCRU Linen 9x9", "NEED blue cotton 9x9"])
+    join_and_send("bo", ["HAVE navy cotton 9x9", "NEED e\u{301}cru linen 9x9"])
+    expect send("ann", "RINGS") == "OK"
+
+    send_and_wait("bo", ["HAVE Blue cotton 9x9"])
+    expect shown(1) == [
+      "ann hands bo écru linen 9x9 (piece 1 for need 4)",
+      "bo hands ann blue cotton 9x9 (piece 5 for need 2)",
+    ]
   })
 }
 

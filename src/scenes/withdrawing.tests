@@ -2,8 +2,8 @@
 import tasks
 import server/scenarios { power_loss, start, wait }
 import ../main {
-  check_saved_whole, join_and_send, listen, log_in, news_at_login, offer_reds, open_pair, send,
-  send_all, shown, uncut_list, with_server,
+  check_saved_whole, cotton, join_and_send, listen, log_in, news_at_login, offer_reds, open_pair,
+  open_twins, send, send_all, send_and_wait, shown, uncut_list, with_server,
 }
 import ../refusal { Refusal }
 
@@ -117,5 +117,68 @@ test "whatever fails, a correction is saved with its withdrawal or not at all" {
       saved: ("- ring 1 (ann, bo): withdrawn by ann\nOK", corrected),
       unsaved: ("- ring 1 (ann, bo): waiting for ann, bo\nOK", uncut_list),
     )
+  })
+}
+
+// Ring 1 is Ann's, Bo's and Cy's, and waits only for Cy, who has said something.
+fn open_trio() {
+  join_and_send("ann", cotton(has: "red", needs: "gold", size: "9x9"))
+  join_and_send("bo", cotton(has: "blue", needs: "red", size: "9x9"))
+  join_and_send("cy", cotton(has: "gold", needs: "blue", size: "9x9"))
+  for name in ["ann", "bo"] { expect send(name, "AGREE 1") == "OK" }
+  expect send("cy", "SAY 1 Tuesday?") == "OK"
+}
+
+test "a withdrawn ring comes back without its agreements or its talk" {
+  with_server(() => {
+    open_trio()
+    expect send("bo", "RESIZE 4 8x8") == "OK"
+    wait(2s)
+    expect send("ann", "RINGS") == """
+      - ring 1 (ann, bo, cy): withdrawn by bo
+      - ring 2 (ann, bo, cy): waiting for ann, bo, cy
+      OK
+      """
+    expect shown(1)[3..] == ["cy says: Tuesday?"]
+    expect shown(2) == shown(1)[..3]
+  })
+}
+
+test "a withdrawn ring has no priority, so its oldest need may get a shorter one with a newcomer" {
+  with_server(() => {
+    open_trio()
+    join_and_send("di", cotton(has: "gold", needs: "red", size: "9x9"))
+    expect send("bo", "RESIZE 4 8x8") == "OK"
+    wait(2s)
+    expect send("ann", "RINGS")
+      == "- ring 1 (ann, bo, cy): withdrawn by bo\n- ring 2 (ann, di): waiting for ann, di\nOK"
+    expect send("bo", "LIST") == "- piece 3: blue cotton 9x9\n- need 4: red cotton 8x8\nOK"
+    expect send("cy", "LIST") == "- piece 5: gold cotton 9x9\n- need 6: blue cotton 9x9\nOK"
+  })
+}
+
+test "a withdrawn ring doesn't come back if its twin was rejected" {
+  with_server(() => {
+    open_twins()
+    expect send_all("ann", ["REJECT 1", "RESIZE 6 8x8"]) == ["OK", "OK"]
+    wait(5s)
+    expect send("ann", "RINGS")
+      == "- ring 1 (ann, bo): rejected by ann\n- ring 2 (ann, bo): withdrawn by ann\nOK"
+  })
+}
+
+test "after many withdrawals, RINGS has her open rings and her latest fifty, and SHOW has all" {
+  with_server(() => {
+    join_and_send("ann", cotton(has: "red", needs: "blue", size: "9x9"))
+    join_and_send("bo", cotton(has: "blue", needs: "red", size: "9x9"))
+    send_and_wait("ann", cotton(has: "tan", needs: "gold", size: "9x9"))
+    join_and_send("cy", cotton(has: "gold", needs: "tan", size: "9x9"))
+    for length in 10..=60 { send_and_wait("ann", ["RESIZE 5 9x{length}"]) }
+
+    expect send("ann", "RINGS")
+      == "- ring 1 (ann, bo): waiting for ann, bo\n"
+        + List.filled_by(49, i => "- ring {4 + i} (ann, cy): withdrawn by ann\n").join("")
+        + "- ring 53 (ann, cy): waiting for ann, cy\nOK"
+    expect shown(2)[0] == "ann hands cy tan cotton 9x9 (piece 5 for need 8)"
   })
 }

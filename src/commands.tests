@@ -1,7 +1,19 @@
 import random
 import ./matcher
 import ./ring { Handover, Ring }
+import ./samples { oldest_need }
 import ./search
+
+fn parse_change(line: Str) -> Change {
+  :change(change) = protocol.parse(line) else panic("that's a change")
+  change
+}
+
+pub fn apply_line(edit state: State, member: Name, line: Str) {
+  _ = apply(edit state, member, parse_change(line))
+}
+
+// ## Random play
 
 const names: List<Name> = ["ann", "bo", "cy", "di", "em"]
 
@@ -23,6 +35,23 @@ fn random_line(edit rng: random.Rng, state: State, member: Name) -> Text {
   }
 }
 
+// `outcome` is none if the change was refused, and `opened` is the rings that it led to.
+data Move { member: Name, change: Change, outcome: Outcome? = none, opened: List<Ring> = [] }
+
+// Has someone try a change, and then opens the rings that a search finds.
+fn play_move(edit state: State, edit rng: random.Rng) -> Move {
+  member = names[rng.below(names.size)]
+  change = parse_change(random_line(edit rng, state, member))
+  var draft = copy state
+  outcome = apply(edit draft, member, change) catch _ { return Move { member, change } }
+  state = draft
+
+  // A proposal that the State kept refusing would hold back every ring after it.
+  proposals = matcher.propose(state.market())
+  expect matcher.open_rings(edit state, proposals) == proposals.size
+  Move { member, change, outcome, opened: proposals }
+}
+
 // Who would hand what to whom, as the members are told it, without the listings' numbers.
 fn as_told(ring: Ring) -> List<Text> {
   wording.handover_lines(0, ring)
@@ -38,32 +67,25 @@ fn listed_area(state: State) -> Int {
   })
 }
 
-// A proposal that the State kept refusing would hold back every ring after it.
 test "whatever members do, every proposal opens, none was rejected, and no cloth is lost" {
   var swaps = 0, cuts = 0, rejections = 0
   for seed in 0..50 {
     var rng = random.new(u64(seed)), state = State.new(), rejected = Set<List<Text>>()
     for _ in 0..150 {
-      member = names[rng.below(names.size)]
-      :change(change) =
-        protocol.parse(random_line(edit rng, state, member)) else panic("it's a change")
-      var draft = copy state
-      outcome = apply(edit draft, member, change) catch _ { continue }
-      if change is :agree(id) {
-        ring = draft.ring_for(member, id)
+      area_before = listed_area(state)
+      move = play_move(edit state, edit rng)
+      outcome = move.outcome else continue
+      if move.change is :agree(id) {
+        ring = state.ring_for(move.member, id)
         handed = ring.handovers.sum(handover => handover.parts().handed.area())
-        expect listed_area(state) - listed_area(draft)
-          == if ring.status is :swapped { handed } else { 0 }
+        expect area_before - listed_area(state) == if ring.status is :swapped { handed } else { 0 }
       }
 
-      state = draft
       cuts += outcome.printed.count(line => line.contains(" keeps "))
       if not outcome.printed.is_empty() { swaps += 1 }
-      if change is :reject(id) { rejected.add(as_told(state.ring_for(member, id))) }
+      if move.change is :reject(id) { rejected.add(as_told(state.ring_for(move.member, id))) }
 
-      proposals = matcher.propose(state.market())
-      expect proposals.all(new => not rejected.has(as_told(new)))
-      expect matcher.open_rings(edit state, proposals) == proposals.size
+      expect move.opened.all(new => not rejected.has(as_told(new)))
       market = state.market()
       expect search.find_rings(market, 100).is_empty()
       expect state.free_listing_count() == market.pieces.size + market.needs.size
@@ -90,38 +112,24 @@ fn is_still_possible(ring: Ring, state: State) -> Bool {
     .all(((_, earlier)) => earlier.status is not :rejected(_) or as_told(earlier) != as_told(now))
 }
 
-fn oldest_need(ring: Ring) -> Int {
-  ring.handovers.map(handover => handover.need_id).min() else panic("a ring has handovers")
-}
-
 test "any held listing can be corrected, and a ring that's still possible keeps its turn" {
   var kept = 0
   for seed in 0..30 {
     var rng = random.new(u64(seed)), state = State.new()
     for _ in 0..150 {
-      member = names[rng.below(names.size)]
-      :change(change) =
-        protocol.parse(random_line(edit rng, state, member)) else panic("it's a change")
-      holder = if change is :resize(id, _) {
-        state.listings_of(member).first_where(row => row.0 == id)?.1.ring
-      } else {
-        none
-      }
+      listed = names.flat_map(name => state.listings_of(name))
+      move = play_move(edit state, edit rng)
+      :resize(id, _) = move.change else continue
+      (_, listing) = listed.first_where(row => row.0 == id) else continue
+      holder = listing.ring else continue
+      if listing.item.owner() != move.member { continue }
 
-      var draft = copy state
-      _ = apply(edit draft, member, change) catch _ {
-        expect holder is none
-        continue
-      }
-
-      state = draft
-      proposals = matcher.propose(state.market())
-      _ = matcher.open_rings(edit state, proposals)
-      ring = state.ring_for(member, holder else continue)
+      expect move.outcome is not none
+      ring = state.ring_for(move.member, holder)
       expect ring.status is not :rejected(_)
       if ring.status is :open or not is_still_possible(ring, state) { continue }
 
-      expect proposals.first() is some(first) and oldest_need(first) <= oldest_need(ring)
+      expect move.opened.first() is some(first) and oldest_need(first) <= oldest_need(ring)
       kept += 1
     }
   }
@@ -131,16 +139,15 @@ test "any held listing can be corrected, and a ring that's still possible keeps 
 
 // ## Who is blamed for a spoiled search
 
-fn State.send(edit self, member: Name, line: Str) {
-  :change(change) = protocol.parse(line) else panic("it's a change")
-  _ = apply(edit self, member, change)
-}
-
 // Has each of these members list a piece that fits the next one's need.
 fn list_circle(edit state: State, edit rng: random.Rng, members: [Name]) {
   for i, member in members {
-    state.send(member, "HAVE c{i} cotton 9x{10 + rng.below(2)} {pick(edit rng, ["", "cut"])}")
-    state.send(member, "NEED c{(i + 1) % members.size} cotton 9x{9 + rng.below(2)}")
+    apply_line(
+      edit state,
+      member,
+      "HAVE c{i} cotton 9x{10 + rng.below(2)} {pick(edit rng, ["", "cut"])}",
+    )
+    apply_line(edit state, member, "NEED c{(i + 1) % members.size} cotton 9x{9 + rng.below(2)}")
   }
 }
 
@@ -166,7 +173,7 @@ test "whatever is done during a search, nobody is blamed whose changes left her 
         else => "RESIZE {listing} 9x{8 + rng.below(5)}"
       }
 
-      state.send(members[at], line) catch _ { continue }
+      apply_line(edit state, members[at], line) catch _ { continue }
       proposed = found else continue
       acted.add(members[at])
       if not is_still_possible(proposed, state) { did_harm.add(members[at]) }

@@ -1,10 +1,10 @@
-fn cut(text: Str) -> Cut { parse_cut(text) else panic("that's a size") }
+import ./samples { inches }
 
 fn red_cotton() -> Fabric { Fabric { color: "red", material: "cotton" } }
 
 fn accepts(smallest: Str, may_turn: Bool, offered: Str, fabric: Fabric = red_cotton()) -> Bool {
-  need = Need { owner: "ann", fabric: red_cotton(), smallest: cut(smallest), may_turn }
-  need.accepts(Piece { owner: "bo", fabric, cut: cut(offered) })
+  need = Need { owner: "ann", fabric: red_cotton(), smallest: inches(smallest), may_turn }
+  need.accepts(Piece { owner: "bo", fabric, cut: inches(offered) })
 }
 
 test "a piece has to be large enough in both directions, whatever its area" {
@@ -25,7 +25,7 @@ test "both the color and the material have to match" {
 
 test "a size reads back as it was written" (size: Cut) { expect parse_cut(size.text()) == size }
 
-expect cut("2.50X100").text() == "2.5x100"
+expect inches("2.50X100").text() == "2.5x100"
 
 // A fourth decimal place is refused, since rounding it could offer a piece that's too small.
 expect parse_cut(each("", "5", "5x", "0x5", "5x-1", "5x5x5", "1.0004x5", "100001x1")) is none

@@ -2,7 +2,7 @@
 import random
 import system { FakeDisk, FakeEnv }
 import ./commands
-import ./protocol
+import ./samples { oldest_need }
 
 shared port Searches = SearchCount { advance, count }
 
@@ -29,12 +29,9 @@ fn run_searches(limit: Int, act: concurrent fn(Int)) {
 }
 
 fn send(member: Str, line: Str) {
-  {
-    :change(change) = protocol.parse(line) else panic("that's a change")
-    _ = database.change(rules.no_caller(), (state, _) => {
-      commands.apply(edit state, Name(member), change)
-    })
-  } catch e {
+  database.change(rules.no_caller(), (state, _) => {
+    commands.apply_line(edit state, Name(member), line)
+  }) catch e {
     panic("{line} was refused: {e}")
   }
 }
@@ -297,10 +294,6 @@ fn spoil_at_random(edit rng: random.Rng, droppers: [Name], may_resize: Bool) {
     send(owner, if resizes { "RESIZE {id} 9x{8 + rng.below(3)}" } else { "DROP {id}" })
     if rng.below(2) == 0 { list_at_random(edit rng, owner) }
   }
-}
-
-fn oldest_need(ring: Ring) -> Int {
-  ring.handovers.map(handover => handover.need_id).min() else panic("a ring has handovers")
 }
 
 type DropperCount = Int where 1 <= it <= 3

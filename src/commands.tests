@@ -63,7 +63,7 @@ fn as_told(ring: Ring) -> List<Text> {
 // The area of all the pieces that are listed.
 fn listed_area(state: State) -> Int {
   names.flat_map(name => state.listings_of(name)).sum(((_, listing)) => {
-    if listing.item is :piece(piece) { piece.cut.area() } else { 0 }
+    if listing.item is :piece(piece) { piece.size.area() } else { 0 }
   })
 }
 

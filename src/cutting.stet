@@ -2,7 +2,7 @@
 //
 // A ring saves only its pieces and needs. So a change to these rules would also change what saved
 // rings hand over, and which offers count as rejected.
-import ./fabric { Cut, Inches, Length, Need, Piece }
+import ./fabric { Dimensions, Inches, Length, Need, Piece }
 
 const min_leftover: Inches = 2
 
@@ -11,17 +11,17 @@ const min_leftover: Inches = 2
 //     handed | side
 //     -------+-----
 //          end
-pub data Parts { handed: Cut, end: Cut? = none, side: Cut? = none }
+pub data Parts { handed: Dimensions, end: Dimensions? = none, side: Dimensions? = none }
 
 pub fn divide(piece: Piece, need: Need) -> Parts {
-  spec whole = piece.cut
+  spec whole = piece.size
   spec wanted = if whole.covers(need.smallest) { need.smallest } else { need.smallest.turned() }
 
   // **No cloth is made or lost.**
   claim result.fit_together_as(whole)
 
   // **Fit.** It's still large enough, and has to be turned only if the whole piece would.
-  claim need.accepts_cut(result.handed) == need.accepts_cut(whole)
+  claim need.accepts_size(result.handed) == need.accepts_size(whole)
   claim result.handed.covers(need.smallest) == whole.covers(need.smallest)
 
   // A cut is made exactly when she allows it and it leaves 2 inches, and then just at the need.
@@ -30,14 +30,14 @@ pub fn divide(piece: Piece, need: Need) -> Parts {
   claim result.handed.length == if result.end is none { whole.length } else { wanted.length }
   claim result.handed.width == if result.side is none { whole.width } else { wanted.width }
 
-  if not piece.may_cut { return Parts { handed: piece.cut } }
-  laid_out = if piece.cut.covers(need.smallest) { need.smallest } else { need.smallest.turned() }
-  (length, end_length) = cut_at(piece.cut.length, laid_out.length)
-  (width, side_width) = cut_at(piece.cut.width, laid_out.width)
+  if not piece.may_cut { return Parts { handed: piece.size } }
+  laid_out = if piece.size.covers(need.smallest) { need.smallest } else { need.smallest.turned() }
+  (length, end_length) = cut_at(piece.size.length, laid_out.length)
+  (width, side_width) = cut_at(piece.size.width, laid_out.width)
   Parts {
-    handed: Cut { width, length },
-    end: end_length.map(rest => Cut { width: piece.cut.width, length: rest }),
-    side: side_width.map(rest => Cut { width: rest, length }),
+    handed: Dimensions { width, length },
+    end: end_length.map(rest => Dimensions { width: piece.size.width, length: rest }),
+    side: side_width.map(rest => Dimensions { width: rest, length }),
   }
 }
 
@@ -47,7 +47,7 @@ fn cut_at(whole: Length, mark: Length) -> (Length, Length?) {
 }
 
 // Whether each spot of `whole` is in exactly one part, and no part reaches outside it.
-spec fn Parts.fit_together_as(self, whole: Cut) -> Bool {
+spec fn Parts.fit_together_as(self, whole: Dimensions) -> Bool {
   every x: Int {
     every y: Int {
       layers(whole, x, y)
@@ -59,27 +59,31 @@ spec fn Parts.fit_together_as(self, whole: Cut) -> Bool {
 }
 
 // How many layers of cloth a part has at a spot, which is measured from its own corner.
-spec fn layers(part: Cut?, x: Int, y: Int) -> Int {
-  if part is some(cut) and 0 <= x < cut.width.units and 0 <= y < cut.length.units { 1 } else { 0 }
+spec fn layers(part: Dimensions?, x: Int, y: Int) -> Int {
+  if part is some(size) and 0 <= x < size.width.units and 0 <= y < size.length.units {
+    1
+  } else {
+    0
+  }
 }
 
 // What the giver keeps, with the end before the side.
-pub fn Parts.kept(self) -> List<Cut> {
-  claim every cut: Cut { result.has(cut) == (@end == cut or @side == cut) }
+pub fn Parts.kept(self) -> List<Dimensions> {
+  claim every size: Dimensions { result.has(size) == (@end == size or @side == size) }
 
-  var kept = List<Cut>()
+  var kept = List<Dimensions>()
   if @end is some(end) { kept.push(end) }
   if @side is some(side) { kept.push(side) }
   kept
 }
 
 // Which of those go on her list. There's always room for one, in place of the piece.
-pub fn Parts.listed(self, has_room_for_two: Bool) -> List<Cut> {
-  claim every cut in result { @end == cut or @side == cut }
+pub fn Parts.listed(self, has_room_for_two: Bool) -> List<Dimensions> {
+  claim every size in result { @end == size or @side == size }
   claim if has_room_for_two or @kept().size < 2 {
     result == @kept()
   } else {
-    result.size == 1 and every cut in @kept() { cut.area() <= result[0].area() }
+    result.size == 1 and every size in @kept() { size.area() <= result[0].area() }
   }
 
   if not has_room_for_two and @end is some(end) and @side is some(side) {

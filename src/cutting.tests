@@ -3,7 +3,7 @@ import ./samples { need, piece }
 // Returns what's handed over, and then what's kept.
 fn sizes(listed: Str, needed: Str, may_turn: Bool = false, may_cut: Bool = true) -> Text {
   parts = divide(piece("ann", "red", listed, may_cut), need("bo", "red", needed, may_turn))
-  ([parts.handed] + parts.kept()).map(cut => cut.text()).join(" ")
+  ([parts.handed] + parts.kept()).map(size => size.text()).join(" ")
 }
 
 test "the end is as wide as the piece, and the side is as long as the strip" {
@@ -34,5 +34,5 @@ test "a piece that isn't marked goes whole" {
 test "with room for one leftover, the larger is listed, or the end on a tie" {
   (size, expected) = each(("20x15", "20x5"), ("20x14.999", "10x10"), ("20x10", "10x10"))
   parts = divide(piece("ann", "red", size, may_cut: true), need("bo", "red"))
-  expect parts.listed(has_room_for_two: false).map(cut => cut.text()) == [expected]
+  expect parts.listed(has_room_for_two: false).map(leftover => leftover.text()) == [expected]
 }

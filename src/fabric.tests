@@ -4,7 +4,7 @@ fn red_cotton() -> Fabric { Fabric { color: "red", material: "cotton" } }
 
 fn accepts(smallest: Str, may_turn: Bool, offered: Str, fabric: Fabric = red_cotton()) -> Bool {
   need = Need { owner: "ann", fabric: red_cotton(), smallest: inches(smallest), may_turn }
-  need.accepts(Piece { owner: "bo", fabric, cut: inches(offered) })
+  need.accepts(Piece { owner: "bo", fabric, size: inches(offered) })
 }
 
 test "a piece has to be large enough in both directions, whatever its area" {
@@ -23,12 +23,14 @@ test "both the color and the material have to match" {
   expect not accepts("1x1", true, "9x9", Fabric { color: "blue", material: "cotton" })
 }
 
-test "a size reads back as it was written" (size: Cut) { expect parse_cut(size.text()) == size }
+test "a size reads back as it was written" (size: Dimensions) {
+  expect parse_size(size.text()) == size
+}
 
 expect inches("2.50X100").text() == "2.5x100"
 
 // A fourth decimal place is refused, since rounding it could offer a piece that's too small.
-expect parse_cut(each("", "5", "5x", "0x5", "5x-1", "5x5x5", "1.0004x5", "100001x1")) is none
+expect parse_size(each("", "5", "5x", "0x5", "5x-1", "5x5x5", "1.0004x5", "100001x1")) is none
 
 // What a quilter takes one side to mean, in thousandths of an inch.
 fn plain_side(text: Str) -> Int? {
@@ -59,7 +61,7 @@ fn spellings(characters: Str, length: Size) -> List<Text> {
 test "however a side is typed, it's read as the plain number that it is, or refused" {
   printable = List.filled_by(95, i => "{Char(u8(32 + i))}").join("")
   for side in spellings("019.e+-_,", 4) + spellings("05.", 7) + spellings("{printable}½٥", 2) {
-    expect parse_cut("{side}x7")?.width.units == plain_side(side)
-    expect parse_cut("7x{side}")?.length.units == plain_side(side)
+    expect parse_size("{side}x7")?.width.units == plain_side(side)
+    expect parse_size("7x{side}")?.length.units == plain_side(side)
   }
 }

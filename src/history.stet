@@ -3,26 +3,26 @@
 //
 // None of this is saved, since no search outlasts a restart.
 import server/store
-import ./fabric { Cut, ListingId }
+import ./fabric { Dimensions, ListingId }
 import ./ring { Handover, Ring, RingId }
 
 pub type Version = Int  // The market's version once the change was made.
 
-pub data Correction { at: Version, listing: ListingId, size: Cut }
+pub data Correction { at: Version, listing: ListingId, size: Dimensions }
 
 pub fn Correction.applied_to(self, handovers: [Handover]) -> List<Handover> {
   claim ring.have_same_numbers(result, handovers)
 
   handovers.map(handover => {
     var corrected = copy handover
-    if handover.piece_id == @listing { corrected.piece.cut = @size }
+    if handover.piece_id == @listing { corrected.piece.size = @size }
     if handover.need_id == @listing { corrected.need.smallest = @size }
     corrected
   })
 }
 
 pub type History {
-  corrections: store.Table<(ListingId, Version), Cut, store.Unsaved> = store.Table(),
+  corrections: store.Table<(ListingId, Version), Dimensions, store.Unsaved> = store.Table(),
   rejections: store.Table<RingId, Version, store.Unsaved> = store.Table(),
 }
 

@@ -180,7 +180,7 @@ test "corrections that still fit cost her no turn, and her ring has the new size
   expect rings_of("ann") == ["ann 1, bo 2"]
   expect rings_of("cy") == []
   handovers = database.state().ring_for("ann", 1).handovers
-  expect (handovers[0].piece.cut.text(), handovers[1].need.smallest.text()) == ("9x10", "9x8")
+  expect (handovers[0].piece.size.text(), handovers[1].need.smallest.text()) == ("9x10", "9x8")
 }
 
 test "a member who keeps making her chosen piece too small is left out, and nobody else is" {

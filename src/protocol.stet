@@ -1,5 +1,5 @@
 // Parses a line into a request.
-import ./fabric { Cut, Fabric, ListingId }
+import ./fabric { Dimensions, Fabric, ListingId }
 import ./refusal { Refusal }
 import ./ring { RingId }
 import ./words { Message, Name }
@@ -16,9 +16,9 @@ pub type Request =
   | query(Query)
 
 pub type Change =
-  | have(Fabric, Cut, may_cut: Bool)
-  | need(Fabric, Cut, may_turn: Bool)
-  | resize(ListingId, Cut)
+  | have(Fabric, Dimensions, may_cut: Bool)
+  | need(Fabric, Dimensions, may_turn: Bool)
+  | resize(ListingId, Dimensions)
   | drop(ListingId)
   | agree(RingId)
   | reject(RingId)
@@ -99,7 +99,7 @@ fn parse_credentials(text: Str) -> (Name, Text) {
 }
 
 // Reads a color, a material and a size, and whether the word `option` follows them.
-fn parse_listing(text: Str, option: Str) -> (Fabric, Cut, Bool) {
+fn parse_listing(text: Str, option: Str) -> (Fabric, Dimensions, Bool) {
   (color, material, size, has_option) = match text.words().list() {
     [color, material, size] => (color, material, size, false)
     [color, material, size, last] if last.equals_no_case_ascii(option) =>
@@ -117,7 +117,7 @@ fn parse_fabric(color: Str, material: Str) -> Fabric {
   }
 }
 
-fn parse_size(text: Str) -> Cut { fabric.parse_cut(text) else fail Refusal.size }
+fn parse_size(text: Str) -> Dimensions { fabric.parse_size(text) else fail Refusal.size }
 
 fn parse_number(text: Str) -> Int { text.to_int() else fail Refusal.usage }
 
@@ -146,17 +146,17 @@ test "no line makes the parser panic" (line: List<u8>) {
 }
 
 test "a piece, a need or an answer is read as it was typed" (
-  cut: Cut,
+  size: Dimensions,
   may_turn: Bool,
   number: Int,
 ) {
   cloth = Fabric { color: "sky-blue", material: "linen" }
-  item = "Sky-Blue  linen {cut.text()}"
-  expect parse("HAVE {item}") == :change(:have(cloth, cut, false))
-  expect parse("HAVE {item} cut") == :change(:have(cloth, cut, true))
+  item = "Sky-Blue  linen {size.text()}"
+  expect parse("HAVE {item}") == :change(:have(cloth, size, false))
+  expect parse("HAVE {item} cut") == :change(:have(cloth, size, true))
   expect parse("NEED {item} {if may_turn { "turn" } else { "" }}")
-    == :change(:need(cloth, cut, may_turn))
-  expect parse("RESIZE {number}  {cut.text()}") == :change(:resize(number, cut))
+    == :change(:need(cloth, size, may_turn))
+  expect parse("RESIZE {number}  {size.text()}") == :change(:resize(number, size))
   expect parse("DROP {number}") == :change(:drop(number))
   expect parse("AGREE {number}") == :change(:agree(number))
   expect parse("REJECT {number}") == :change(:reject(number))

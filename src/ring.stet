@@ -3,7 +3,7 @@ import crc
 import sha256
 import server/store
 import ./cutting { Parts }
-import ./fabric { Cut, Fabric, ListingId, Need, Piece }
+import ./fabric { Dimensions, Fabric, ListingId, Need, Piece }
 import ./refusal { Refusal }
 import ./words { Name }
 
@@ -23,14 +23,14 @@ pub spec fn Handover.leaves(self, leftover: Piece) -> Bool {
   leftover.owner == @piece.owner
     and leftover.fabric == @piece.fabric
     and leftover.may_cut
-    and (@parts().end == leftover.cut or @parts().side == leftover.cut)
+    and (@parts().end == leftover.size or @parts().side == leftover.size)
 }
 
 // Who hands what to whom. It's the same from whichever piece, and for whichever need.
-pub data Terms { giver: Name, receiver: Name, fabric: Fabric, cut: Cut }
+pub data Terms { giver: Name, receiver: Name, fabric: Fabric, size: Dimensions }
 
 pub fn Handover.terms(self) -> Terms {
-  Terms { giver: @piece.owner, receiver: @need.owner, fabric: @piece.fabric, cut: @parts().handed }
+  Terms { giver: @piece.owner, receiver: @need.owner, fabric: @piece.fabric, size: @parts().handed }
 }
 
 pub type Status = open | swapped | rejected(by: Name) | withdrawn(by: Name)
@@ -129,8 +129,8 @@ fn checksum(terms: Terms) -> u32 {
   var sum = crc.crc32(0, terms.giver)
   sum = crc.crc32(sum, terms.fabric.color)
   sum = crc.crc32(sum, terms.fabric.material)
-  sum = crc.crc32(sum, u32(terms.cut.width.units).be_bytes())
-  sum = crc.crc32(sum, u32(terms.cut.length.units).be_bytes())
+  sum = crc.crc32(sum, u32(terms.size.width.units).be_bytes())
+  sum = crc.crc32(sum, u32(terms.size.length.units).be_bytes())
   crc.crc32(sum, terms.receiver)
 }
 
@@ -143,7 +143,7 @@ pub fn digest_of(handovers: [Handover]) -> Digest {
   var hash = sha256.Sha256()
   for i in 0..handovers.size {
     handover = handovers[(first + i) % handovers.size]
-    Cut { width, length } = handover.parts().handed
+    Dimensions { width, length } = handover.parts().handed
     Piece { owner, fabric, .. } = handover.piece
     hash.add("{owner} {fabric.color} {fabric.material} {width.units} {length.units} ")
   }

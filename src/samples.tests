@@ -1,12 +1,12 @@
 // Helpers that several modules' tests share. Their pieces and needs are all cotton.
-import ./fabric { Cut, Fabric, Need, Piece }
+import ./fabric { Dimensions, Fabric, Need, Piece }
 import ./ring { Ring }
 import ./words { Name, Word }
 
-pub fn inches(size: Str) -> Cut { fabric.parse_cut(size) else panic("that's a size") }
+pub fn inches(size: Str) -> Dimensions { fabric.parse_size(size) else panic("that's a size") }
 
 pub fn piece(owner: Name, color: Word, size: Str = "10x10", may_cut: Bool = false) -> Piece {
-  Piece { owner, fabric: Fabric { color, material: "cotton" }, cut: inches(size), may_cut }
+  Piece { owner, fabric: Fabric { color, material: "cotton" }, size: inches(size), may_cut }
 }
 
 pub fn need(owner: Name, color: Word, size: Str = "10x10", may_turn: Bool = false) -> Need {

@@ -6,7 +6,7 @@
 // in area, or the oldest on a tie.
 import bitset { BitSet }
 import ./cutting
-import ./fabric { Cut, Fabric, Length, ListingId, Need, Piece }
+import ./fabric { Dimensions, Fabric, Length, ListingId, Need, Piece }
 import ./ring { Digest, Handover }
 import ./words { Name }
 
@@ -62,7 +62,7 @@ data Stall { offers: List<Offer> = [], wants: List<Want> = [], givers: BitSet = 
 type Search { seats: Map<Name, Seat> = Map(), stalls: List<Stall> = [], rejected: Set<Digest> }
 
 // A piece, or one way that a need may lie. `want` is that need's place in her stall.
-data Outline { seat: Seat, cut: Cut, want: Size? = none }
+data Outline { seat: Seat, size: Dimensions, want: Size? = none }
 
 fn Search.new(market: Market) -> Search {
   var search = Search { rejected: Set.of(market.rejected) }
@@ -71,7 +71,7 @@ fn Search.new(market: Market) -> Search {
     seat = search.seat_for(piece.owner)
     shelf = shelves.position_or_insert(piece.fabric, [])
     search.stalls[seat].offers.push(Offer { id, piece, shelf })
-    shelves.value_at(shelf).push(Outline { seat, cut: piece.cut })
+    shelves.value_at(shelf).push(Outline { seat, size: piece.size })
   }
 
   for (id, need) in market.needs {
@@ -79,16 +79,16 @@ fn Search.new(market: Market) -> Search {
     shelf = shelves.position(need.fabric) else continue
     want = search.stalls[seat].wants.size
     search.stalls[seat].wants.push(Want { id, need, seat, shelf })
-    shelves.value_at(shelf).push(Outline { seat, cut: need.smallest, want })
+    shelves.value_at(shelf).push(Outline { seat, size: need.smallest, want })
     if need.may_turn {
-      shelves.value_at(shelf).push(Outline { seat, cut: need.smallest.turned(), want })
+      shelves.value_at(shelf).push(Outline { seat, size: need.smallest.turned(), want })
     }
   }
 
   for _, edit outlines in shelves { search.find_givers(edit outlines) }
 
   for edit stall in search.stalls {
-    stall.offers.sort_by(offer => (offer.piece.cut.area(), offer.id))
+    stall.offers.sort_by(offer => (offer.piece.size.area(), offer.id))
     stall.refresh()
   }
 
@@ -98,17 +98,17 @@ fn Search.new(market: Market) -> Search {
 // Goes through one shelf from the widest to the narrowest, with pieces first on a tie. So a need is
 // compared only with each member's longest piece that's wide enough, and not with every piece.
 fn Search.find_givers(edit self, edit outlines: [Outline]) {
-  outlines.sort_by_int(outline => -outline.cut.width.units)
+  outlines.sort_by_int(outline => -outline.size.width.units)
   var longest = Map<Seat, Length>()
-  for Outline { seat, cut, want } in outlines {
+  for Outline { seat, size, want } in outlines {
     if want is some(at) {
       edit givers = @stalls[seat].wants[at].givers
       for giver, length in longest {
-        if length >= cut.length and giver != seat { givers.add(giver) }
+        if length >= size.length and giver != seat { givers.add(giver) }
       }
     } else {
-      edit length = longest.get_or_insert(seat, cut.length)
-      length = max(length, cut.length)
+      edit length = longest.get_or_insert(seat, size.length)
+      length = max(length, size.length)
     }
   }
 }
@@ -137,13 +137,13 @@ fn Search.remove(edit self, handover: Handover) {
 
   // Her largest come first, as they're the likeliest to do in its place.
   var others = @stalls[giver].offers.filter_map(offer => if offer.shelf == given.shelf {
-    offer.piece.cut
+    offer.piece.size
   } else {
     none
   })
 
   others.reverse()
-  if others.any(other => other.covers(given.piece.cut)) { return }
+  if others.any(other => other.covers(given.piece.size)) { return }
   for edit stall in @stalls {
     if stall.givers.has(giver) { stall.recheck(giver, given, others) }
   }
@@ -151,9 +151,9 @@ fn Search.remove(edit self, handover: Handover) {
 
 // Marks the copies, and gathers the givers.
 fn Stall.refresh(edit self) {
-  var pieces = Set<(Shelf, Cut, Bool)>(), needs = Set<(Shelf, Cut, Bool)>()
+  var pieces = Set<(Shelf, Dimensions, Bool)>(), needs = Set<(Shelf, Dimensions, Bool)>()
   for edit offer in @offers {
-    offer.is_copy = not pieces.add((offer.shelf, offer.piece.cut, offer.piece.may_cut))
+    offer.is_copy = not pieces.add((offer.shelf, offer.piece.size, offer.piece.may_cut))
   }
 
   @givers.clear()
@@ -164,11 +164,11 @@ fn Stall.refresh(edit self) {
 }
 
 // Brings the sets of givers up to date, now that `giver` has only `others` on the shelf of `given`.
-fn Stall.recheck(edit self, giver: Seat, given: Offer, others: [Cut]) {
+fn Stall.recheck(edit self, giver: Seat, given: Offer, others: [Dimensions]) {
   var has_changed = false
   for edit want in @wants {
-    was_met = want.shelf == given.shelf and want.need.accepts_cut(given.piece.cut)
-    if was_met and not others.any(other => want.need.accepts_cut(other)) {
+    was_met = want.shelf == given.shelf and want.need.accepts_size(given.piece.size)
+    if was_met and not others.any(other => want.need.accepts_size(other)) {
       want.givers.remove(giver)
       has_changed = true
     }
@@ -248,14 +248,14 @@ fn Search.leading_to(self, goal: Want, steps: Int, excluded: BitSet) -> BitSet {
 }
 
 // The terms that one giver has tried, each as its receiver, shelf and size.
-type Tried = Set<(Seat, Shelf, Cut)>
+type Tried = Set<(Seat, Shelf, Dimensions)>
 
 // Returns the ways for `giver` to meet a need on terms that she hasn't tried yet. Many pieces and
 // needs can give the same terms, so one rejection could otherwise leave millions of rings to try.
 fn Search.new_choices(self, giver: Seat, want: Want, edit tried: Tried) -> List<Handover> {
   var choices = List<Handover>()
   for offer in @stalls[giver].offers {
-    fits = offer.shelf == want.shelf and want.need.accepts_cut(offer.piece.cut)
+    fits = offer.shelf == want.shelf and want.need.accepts_size(offer.piece.size)
     if offer.is_copy or not fits { continue }
     handed = cutting.divide(offer.piece, want.need).handed
     if not tried.add((want.seat, want.shelf, handed)) { continue }

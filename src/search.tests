@@ -126,7 +126,7 @@ test "one rejection rules out every piece and need that would come to the same s
 // ## A plain version, which tries every ring
 
 fn plain_fits(offered: Piece, wanted: Need) -> Bool {
-  Cut { width, length } = offered.cut
+  Dimensions { width, length } = offered.size
   offered.fabric == wanted.fabric
     and ((width >= wanted.smallest.width and length >= wanted.smallest.length)
       or (wanted.may_turn and length >= wanted.smallest.width and width >= wanted.smallest.length))
@@ -146,13 +146,13 @@ fn plain_rings(possible: [Handover], chain: [Handover]) -> List<List<Handover>> 
 }
 
 fn plain_handed(step: Handover) -> Piece {
-  var size = copy step.piece.cut
+  var size = copy step.piece.size
   var across = step.need.smallest.width
   var along = step.need.smallest.length
   if across > size.width or along > size.length { swap(edit across, edit along) }
   if step.piece.may_cut and size.length >= along + 2 { size.length = along }
   if step.piece.may_cut and size.width >= across + 2 { size.width = across }
-  Piece { ..step.piece, cut: size, may_cut: false }
+  Piece { ..step.piece, size: size, may_cut: false }
 }
 
 fn plain_is_same(a: [Handover], b: [Handover]) -> Bool {
@@ -163,7 +163,7 @@ fn plain_is_same(a: [Handover], b: [Handover]) -> Bool {
 fn plain_rank(handovers: [Handover]) -> List<Int> {
   var rank: List<Int> = [handovers[handovers.size - 1].need_id, handovers.size]
   for handover in handovers {
-    Cut { width, length } = handover.piece.cut
+    Dimensions { width, length } = handover.piece.size
     rank.extend([handover.need_id, width.units * length.units, handover.piece_id])
   }
 

@@ -3,7 +3,7 @@ part state_rules
 
 import server/saved_state
 import server/store
-import ./fabric { Cut, ListingId, Need, Piece }
+import ./fabric { Dimensions, ListingId, Need, Piece }
 import ./history { Correction, History, Version }
 import ./refusal { Refusal }
 import ./ring { Handover, Ring, RingId }
@@ -118,16 +118,16 @@ pub fn Item.owner(self) -> Name {
   }
 }
 
-fn Item.resized(self, size: Cut) -> Item {
+fn Item.resized(self, size: Dimensions) -> Item {
   match self {
-    :piece(piece) => :piece(Piece { ..piece, cut: size })
+    :piece(piece) => :piece(Piece { ..piece, size: size })
     :need(need) => :need(Need { ..need, smallest: size })
   }
 }
 
-pub spec fn Item.has_size(self, size: Cut) -> Bool {
+pub spec fn Item.has_size(self, size: Dimensions) -> Bool {
   match self {
-    :piece(piece) => piece.cut == size
+    :piece(piece) => piece.size == size
     :need(need) => need.smallest == size
   }
 }
@@ -175,7 +175,7 @@ fn State.put_in_line(edit self, item: Item) -> ignorable ListingId {
 
 // An open ring's members agree to its sizes, and its cuts are worked out from them. So giving
 // another size to a listing that it holds withdraws it.
-pub fn State.resize_listing(edit self, member: Name, id: ListingId, size: Cut) {
+pub fn State.resize_listing(edit self, member: Name, id: ListingId, size: Dimensions) {
   claim if succeeds and (old self).is_valid() { @is_valid() }
 
   listing = @listings.get(id) else fail Refusal.missing
@@ -557,10 +557,10 @@ pub fn State.agree(edit self, member: Name, id: RingId) -> Ring {
 // Whether each leftover that there was room for has been listed since `before`, and none twice.
 pub spec fn State.has_leftovers_of(self, ring: Ring, before: State) -> Bool {
   spec none_is_lost = every handover in ring.handovers {
-    every cut in handover.parts().listed(before.has_room_for(:piece(handover.piece))) {
+    every size in handover.parts().listed(before.has_room_for(:piece(handover.piece))) {
       any id: ListingId {
         before.listings.row(id) is none
-          and @listings.row(id) == Listing { item: :piece(Piece { ..handover.piece, cut }) }
+          and @listings.row(id) == Listing { item: :piece(Piece { ..handover.piece, size: size }) }
       }
     }
   }
@@ -675,15 +675,15 @@ fn State.leftovers_of(self, ring: Ring) -> List<Piece> {
   }
 
   claim every handover in ring.handovers {
-    every cut in handover.parts().listed(@has_room_for(:piece(handover.piece))) {
-      result.has(Piece { ..handover.piece, cut })
+    every size in handover.parts().listed(@has_room_for(:piece(handover.piece))) {
+      result.has(Piece { ..handover.piece, size: size })
     }
   }
 
   ring.handovers.flat_map(handover => {
     handover.parts()
       .listed(has_room_for_two: @has_room_for(:piece(handover.piece)))
-      .map(cut => Piece { ..handover.piece, cut })
+      .map(size => Piece { ..handover.piece, size: size })
   })
 }
 

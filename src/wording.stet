@@ -34,7 +34,7 @@ fn handover_texts(handover: Handover) -> List<Text> {
   turned = if parts.handed.covers(need.smallest) { "" } else { ", turned sideways" }
   hands = "{piece.owner} hands {need.owner} {piece.fabric.text()} {parts.handed.text()}"
   source = "piece {piece_id} for need {need_id}{turned}"
-  kept = parts.kept().map(cut => cut.text())
+  kept = parts.kept().map(size => size.text())
   if kept.is_empty() { return ["{hands} ({source})"] }
   ["{hands} (cut from {source})", "{piece.owner} keeps {piece.fabric.text()} {kept.join(" and ")}"]
 }

@@ -93,11 +93,12 @@ pub fn apply(edit state: State, member: Name, change: Change) -> Outcome {
 
 pub spec fn touches_ring_of(change: Change, state: State, member: Name) -> Bool {
   (change is :agree(id) | :reject(id) | :say(id, _) and state.her_ring(member, id) is not none)
-    or (withdrawn_by(change, state) is some(holder) and state.her_ring(member, holder) is not none)
+    or (ring_to_withdraw(change, state) is some(holder)
+      and state.her_ring(member, holder) is not none)
 }
 
 // The ring that holds a listing which this change gives another size.
-pub spec fn withdrawn_by(change: Change, state: State) -> RingId? {
+pub spec fn ring_to_withdraw(change: Change, state: State) -> RingId? {
   if change is :resize(id, size)
       and state.listing_at(id) is some(listing)
       and not listing.item.has_size(size) {
@@ -127,7 +128,7 @@ pub spec fn lists_only_as(member: Name, change: Change, before: State, after: St
           and item != listing.item
           and item.is_same_but_for_size(listing.item)
       } else {
-        withdrawn_by(change, before) is some(ring_id)
+        ring_to_withdraw(change, before) is some(ring_id)
           and is_in_her_ring(before, member, ring_id, id)
           and after.listing_at(id) == Listing { item: listing.item }
       }
@@ -156,7 +157,7 @@ pub spec fn answers_only_as(member: Name, change: Change, before: State, after: 
         and now.handovers == was.handovers
         and now.agreed == was.agreed + [member]
         and now.status is :open | :swapped
-    } else if change == :reject(id) or withdrawn_by(change, before) == id {
+    } else if change == :reject(id) or ring_to_withdraw(change, before) == id {
       before.ring_at(id) is some(was)
         and after.ring_at(id) is some(now)
         and now.handovers == was.handovers
@@ -176,7 +177,7 @@ pub spec fn talks_only_as(member: Name, change: Change, before: State, after: St
         :said(by, message) => by == member and change == :say(post.ring, message)
         :agreed(by) => by == member and change == :agree(post.ring)
         :rejected(by) => by == member and change == :reject(post.ring)
-        :withdrawn(by) => by == member and withdrawn_by(change, before) == post.ring
+        :withdrawn(by) => by == member and ring_to_withdraw(change, before) == post.ring
         :swapped => change == :agree(post.ring)
         :opened => false
       }

@@ -78,15 +78,15 @@ pub fn Parts.kept(self) -> List<Dimensions> {
 }
 
 // Which of those go on her list. There's always room for one, in place of the piece.
-pub fn Parts.listed(self, has_room_for_two: Bool) -> List<Dimensions> {
+pub fn Parts.listed(self, may_list_both: Bool) -> List<Dimensions> {
   claim every size in result { @end == size or @side == size }
-  claim if has_room_for_two or @kept().size < 2 {
+  claim if may_list_both or @kept().size < 2 {
     result == @kept()
   } else {
     result.size == 1 and every size in @kept() { size.area() <= result[0].area() }
   }
 
-  if not has_room_for_two and @end is some(end) and @side is some(side) {
+  if not may_list_both and @end is some(end) and @side is some(side) {
     return [if side.area() > end.area() { side } else { end }]
   }
 

@@ -34,5 +34,5 @@ test "a piece that isn't marked goes whole" {
 test "with room for one leftover, the larger is listed, or the end on a tie" {
   (size, expected) = each(("20x15", "20x5"), ("20x14.999", "10x10"), ("20x10", "10x10"))
   parts = divide(piece("ann", "red", size, may_cut: true), need("bo", "red"))
-  expect parts.listed(has_room_for_two: false).map(leftover => leftover.text()) == [expected]
+  expect parts.listed(may_list_both: false).map(leftover => leftover.text()) == [expected]
 }

@@ -157,11 +157,11 @@ pub fn State.add_listing(edit self, item: Item) -> ListingId {
   claim if succeeds and (old self).is_valid() { @is_valid() }
   claim if succeeds { @listings.row(result) == Listing { item } }
 
-  if not @has_room_for(item) { fail Refusal.many }
+  if not @is_under_limit_for(item) { fail Refusal.many }
   @put_in_line(item)
 }
 
-fn State.has_room_for(self, item: Item) -> Bool {
+fn State.is_under_limit_for(self, item: Item) -> Bool {
   listed = @listings_of(item.owner())
   listed.count(((_, other)) => (other.item is :piece(_)) == (item is :piece(_))) < max_listings
 }
@@ -466,14 +466,14 @@ pub fn State.spoilers_of(self, proposed: Ring) -> List<Name> {
 }
 
 pub spec fn State.has_spoiled(self, member: Name, proposed: Ring) -> Bool {
-  spec has_withdrawn = any handover in proposed.handovers {
+  spec has_changed_listing = any handover in proposed.handovers {
     (handover.piece.owner == member
         and @listings.row(handover.piece_id) != Listing { item: :piece(handover.piece) })
       or (handover.need.owner == member
         and @listings.row(handover.need_id) != Listing { item: :need(handover.need) })
   }
 
-  has_withdrawn or @is_rejecter(member, proposed)
+  has_changed_listing or @is_rejecter(member, proposed)
 }
 
 // Opens a ring and holds its listings. Returns none if one of them has been taken, resized or
@@ -557,7 +557,7 @@ pub fn State.agree(edit self, member: Name, id: RingId) -> Ring {
 // Whether each leftover that there was room for has been listed since `before`, and none twice.
 pub spec fn State.has_leftovers_of(self, ring: Ring, before: State) -> Bool {
   spec none_is_lost = every handover in ring.handovers {
-    every size in handover.parts().listed(before.has_room_for(:piece(handover.piece))) {
+    every size in handover.parts().listed(before.is_under_limit_for(:piece(handover.piece))) {
       any id: ListingId {
         before.listings.row(id) is none
           and @listings.row(id) == Listing { item: :piece(Piece { ..handover.piece, size: size }) }
@@ -675,14 +675,14 @@ fn State.leftovers_of(self, ring: Ring) -> List<Piece> {
   }
 
   claim every handover in ring.handovers {
-    every size in handover.parts().listed(@has_room_for(:piece(handover.piece))) {
+    every size in handover.parts().listed(@is_under_limit_for(:piece(handover.piece))) {
       result.has(Piece { ..handover.piece, size: size })
     }
   }
 
   ring.handovers.flat_map(handover => {
     handover.parts()
-      .listed(has_room_for_two: @has_room_for(:piece(handover.piece)))
+      .listed(may_list_both: @is_under_limit_for(:piece(handover.piece)))
       .map(size => Piece { ..handover.piece, size: size })
   })
 }

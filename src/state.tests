@@ -1,5 +1,5 @@
 import ./matcher
-import ./samples { need, piece }
+import ./samples { inches, need, piece }
 import ./search
 
 // Ann and Bo can swap, and Cy could take Bo's place. Their pieces are listings 1, 3 and 5.
@@ -171,7 +171,7 @@ test "a change that the matcher has to hear of can't leave the market's version 
 }
 
 const listing_rule =
-  "a listing starts at the back of the line, and only a free one's size is ever reworded"
+  "a listing starts last in line, and changes only in size, which withdraws any ring it's in"
 
 test "a listing can't be reworded, given to someone else, or put in an earlier place in line" {
   (id, item) = each(
@@ -186,16 +186,14 @@ test "a listing can't be reworded, given to someone else, or put in an earlier p
   expect broken_rule(state => state.listings.put(each(0, id), Listing { item })) == listing_rule
 }
 
-test "a listing's size can change, but not while a ring holds it" {
+test "a listing's size can change, but a held one's only if its ring is withdrawn" {
   free = Listing { item: :need(need("bo", "red", "1x1")) }
   held = Listing { item: :need(need("cy", "red", "1x1")), ring: 2 }
-  expect broken_rule(state => state.resize_listing("bo", 4, Dimensions { width: 1, length: 1 }))
-    is none
+  expect broken_rule(state => state.resize_listing("bo", 4, inches("1x1"))) is none
   expect broken_rule(state => state.listings.put(0, free)) == listing_rule
   expect broken_rule(state => state.listings.put(6, each(held, Listing { item: held.item })))
     == listing_rule
-  expect broken_rule(state => state.resize_listing("cy", 6, Dimensions { width: 1, length: 1 }))
-    is none
+  expect broken_rule(state => state.resize_listing("cy", 6, inches("1x1"))) is none
 }
 
 test "a post can't be sent to an outsider, or made in an outsider's name" {

@@ -47,7 +47,7 @@ pub State is saved_state.Stored {
     })
 
     kept_listings_fixed = tx.keeps_rule(
-      "a listing starts at the back of the line, and only a free one's size is ever reworded",
+      "a listing starts last in line, and changes only in size, which withdraws any ring it's in",
       listings_are_fixed,
     )
     proved require kept_listings_fixed

@@ -1,4 +1,5 @@
 import random
+import ./blame
 import ./matcher
 import ./ring { Handover, Ring }
 import ./samples { oldest_need }
@@ -180,7 +181,7 @@ test "whatever is done during a search, nobody is blamed whose changes left her 
     }
 
     proposed = found else continue
-    blamed = Set.of(state.spoilers_of(state.with_corrections(proposed)))
+    blamed = Set.of(blame.spoilers_of(state, blame.with_corrections(state, proposed)))
     expect blamed.is_empty() == is_still_possible(proposed, state)
     expect did_harm.has_all(blamed)
     if not blamed.is_empty() and not did_harm.has_all(acted) { spared += 1 }

@@ -3,6 +3,7 @@ import cores
 import tasks
 import server/rules
 import server/saved_state
+import ./blame
 import ./ring { Ring, RingId }
 import ./search { Market }
 import ./state { database, State }
@@ -44,23 +45,16 @@ fn wait_for_change(version: Int) {
   _ = news.key.wait_until(forever, () => news.is_due())
 }
 
-// Searches until no ring is waiting.
-//
-// A search is spoiled when one of its rings can no longer be opened. That ring's other members come
-// before those of the later ones, so the search is run again for them. Whoever spoils a second is
-// left out until the round ends, or she could hold everyone up for as long as she liked.
+// Searches until no ring is waiting. A search that was spoiled is run again.
 fn run_round(find: Finder) {
   claim if succeeds { last search_and_open returned :finished }
 
-  var spoiled_before = Set<Name>(), left_out = Set<Name>()
+  var spoilers = blame.Spoilers()
   loop {
-    match search_and_open(find, left_out) {
+    match search_and_open(find, spoilers.left_out) {
       :finished => return
       :more_to_find => {}
-      :spoiled(members) => {
-        left_out.add_all(members.intersection(spoiled_before))
-        spoiled_before.add_all(members)
-      }
+      :spoiled(members) => spoilers.blame(members)
     }
   }
 }
@@ -78,11 +72,11 @@ fn search_and_open(find: Finder, left_out: Set<Name>) -> Progress {
     claim state.has_same_items(old state)
     claim if result is :finished {
       every each in found {
-        was_opened((old state).with_corrections(each), old state, state)
+        was_opened(blame.with_corrections(old state, each), old state, state)
       }
     }
 
-    proposals = found.map(each => state.with_corrections(each))
+    proposals = found.map(each => blame.with_corrections(state, each))
     state.history.clear()
     held_back = proposals[open_rings(edit state, proposals)..]
     if held_back.is_empty() {
@@ -90,7 +84,7 @@ fn search_and_open(find: Finder, left_out: Set<Name>) -> Progress {
     }
 
     // Counting every spoiled ring keeps members who drop at once from costing two searches each.
-    Progress.spoiled(Set.of(held_back.flat_map(proposed => state.spoilers_of(proposed))))
+    Progress.spoiled(Set.of(held_back.flat_map(proposed => blame.spoilers_of(state, proposed))))
   })
 }
 

@@ -3,8 +3,8 @@ part state_rules
 
 import server/saved_state
 import server/store
+import ./blame { Correction, History }
 import ./fabric { Dimensions, ListingId, Need, Piece }
-import ./history { Correction, History, Version }
 import ./refusal { Refusal }
 import ./ring { Handover, Ring, RingId }
 import ./rooms { Rooms }
@@ -307,7 +307,7 @@ pub fn State.latest_rings(self, member: Name, limit: Size) -> List<RingId> {
   @rings.all_with_key(it => it.member, member).reversed().limit(limit).keys()
 }
 
-spec fn State.has_rejected(self, proposed: Ring) -> Bool {
+pub spec fn State.has_rejected(self, proposed: Ring) -> Bool {
   any id: RingId {
     @rings.row(id) is some(earlier) and earlier.status is :rejected(_) and proposed.repeats(earlier)
   }
@@ -318,7 +318,7 @@ pub spec fn State.can_open(self, proposed: Ring) -> Bool {
   @are_free(proposed.handovers) and not @has_rejected(proposed)
 }
 
-spec fn State.are_free(self, handovers: [Handover]) -> Bool {
+pub spec fn State.are_free(self, handovers: [Handover]) -> Bool {
   every handover in handovers {
     @listings.row(handover.piece_id) == Listing { item: :piece(handover.piece) }
       and @listings.row(handover.need_id) == Listing { item: :need(handover.need) }
@@ -350,13 +350,13 @@ pub spec fn State.has_only_opened_since(self, before: State) -> Bool {
   rings_are_new and posts_announce_them
 }
 
-fn State.was_rejected(self, proposed: Ring) -> Bool {
+pub fn State.was_rejected(self, proposed: Ring) -> Bool {
   claim result == @has_rejected(proposed)
 
-  not @rejecters_of(proposed).is_empty()
+  not @rejections_of(proposed).is_empty()
 }
 
-spec fn State.is_rejecter(self, member: Name, proposed: Ring) -> Bool {
+pub spec fn State.is_rejecter(self, member: Name, proposed: Ring) -> Bool {
   any id: RingId {
     @rings.row(id) is some(earlier)
       and earlier.status == :rejected(member)
@@ -364,10 +364,13 @@ spec fn State.is_rejecter(self, member: Name, proposed: Ring) -> Bool {
   }
 }
 
-// Every other change waits for this, so it mustn't read all that the ring's members have rejected.
-fn State.rejecters_of(self, proposed: Ring) -> List<Name> {
+pub data Rejection { ring: RingId, by: Name }
+
+// Returns the rejections of rings that are just like this one. Every other change waits for this,
+// so it mustn't read all that the ring's members have rejected.
+pub fn State.rejections_of(self, proposed: Ring) -> List<Rejection> {
   claim result.is_empty() != @has_rejected(proposed)
-  claim every member in result { @is_rejecter(member, proposed) }
+  claim every rejection in result { @is_rejecter(rejection.by, proposed) }
 
   prove every id: RingId {
     if @rings.row(id) is some(earlier) and proposed.repeats(earlier) {
@@ -382,98 +385,23 @@ fn State.rejecters_of(self, proposed: Ring) -> List<Name> {
   @rings
     .all_with_key(it => it.fingerprint, proposed.fingerprint())
     .to_list()
-    .filter_map(((_, earlier)) => {
-      if earlier.status is :rejected(member) and proposed.repeats(earlier) { member } else { none }
+    .filter_map(((id, earlier)) => {
+      :rejected(by) = earlier.status else return none
+      if proposed.repeats(earlier) { Rejection { ring: id, by } } else { none }
     })
 }
 
-// Brings a proposal up to date with sizes that were corrected during its search, so that those cost
-// nobody her turn. It leaves out any that ruled the ring out, for `spoilers_of` to find.
-pub fn State.with_corrections(self, proposed: Ring) -> Ring {
-  claim result.has_same_numbers(proposed)
-
-  // If those listings can make that ring at the sizes that they now have, that's the result.
-  claim every possible: Ring {
-    if possible.has_same_numbers(proposed) and @can_open(possible) {
-      result.handovers == possible.handovers
-    }
-  }
-
-  handovers = proposed.handovers.map(handover => @as_listed(handover))
-  prove every possible: Ring {
-    if possible.has_same_numbers(proposed) and @are_free(possible.handovers) {
-      handovers == possible.handovers
-    }
-  }
-
-  if Ring.of(handovers) is some(corrected) and not @was_rejected(corrected) { return corrected }
-  @with_harmless_corrections(proposed)
-}
-
-fn State.as_listed(self, handover: Handover) -> Handover {
+// Returns a handover with the sizes that its piece and its need now have.
+pub fn State.as_listed(self, handover: Handover) -> Handover {
   var piece = handover.piece, need = handover.need
   if @listings.get(handover.piece_id)?.item is some(:piece(now)) { piece = now }
   if @listings.get(handover.need_id)?.item is some(:need(now)) { need = now }
   Handover { ..handover, piece, need }
 }
 
-// Goes through the corrections in order. One is harmless if the ring was possible after it, or
-// would have been without those that had done harm.
-fn State.with_harmless_corrections(self, proposed: Ring) -> Ring {
-  claim result.has_same_numbers(proposed)
-
-  var listed = copy proposed.handovers, kept = copy proposed
-  for correction in @history.corrections_to(proposed) {
-    listed = correction.applied_to(listed)
-    kept = @in_place_of(kept, listed, correction.at)
-      else @in_place_of(kept, correction.applied_to(kept.handovers), correction.at)
-      else continue
-  }
-
-  kept
-}
-
-// Returns the ring that these handovers make, unless changing `ring` to it would have ruled it out
-// at that version.
-fn State.in_place_of(self, ring: Ring, handovers: [Handover], at: Version) -> Ring? {
-  claim if result is some(made) { made.handovers == handovers }
-
-  changed = try Ring.of(handovers)
-  was_rejected = @rings
-    .all_with_key(it => it.fingerprint, changed.fingerprint())
-    .to_list()
-    .any(((id, earlier)) => changed.repeats(earlier) and not @history.was_rejected_after(id, at))
-  if was_rejected and not changed.repeats(ring) { none } else { changed }
-}
-
-// Returns whoever has put a proposal out of date, by dropping or resizing one of its listings or by
-// rejecting a ring just like it.
-pub fn State.spoilers_of(self, proposed: Ring) -> List<Name> {
-  claim result.is_empty() == @can_open(proposed)
-  claim every member in result { @has_spoiled(member, proposed) }
-
-  var members = @rejecters_of(proposed)
-  for at, handover in proposed.handovers {
-    invariant members.is_empty()
-      == (@are_free(proposed.handovers[..at]) and not @has_rejected(proposed))
-
-    Handover { piece_id, piece, need_id, need } = handover
-    if @listings.get(piece_id) != Listing { item: :piece(piece) } { members.push(piece.owner) }
-    if @listings.get(need_id) != Listing { item: :need(need) } { members.push(need.owner) }
-  }
-
-  members
-}
-
-pub spec fn State.has_spoiled(self, member: Name, proposed: Ring) -> Bool {
-  spec has_changed_listing = any handover in proposed.handovers {
-    (handover.piece.owner == member
-        and @listings.row(handover.piece_id) != Listing { item: :piece(handover.piece) })
-      or (handover.need.owner == member
-        and @listings.row(handover.need_id) != Listing { item: :need(handover.need) })
-  }
-
-  has_changed_listing or @is_rejecter(member, proposed)
+// Whether it's listed just like this, and no ring holds it.
+pub fn State.is_on_market(self, id: ListingId, take item: Item) -> Bool {
+  @listings.get(id) == Listing { item }
 }
 
 // Opens a ring and holds its listings. Returns none if one of them has been taken, resized or
@@ -504,8 +432,8 @@ pub fn State.open_ring(edit self, proposed: Ring) -> RingId? {
   }
 
   for handover in proposed.handovers {
-    if @listings.get(handover.piece_id) != Listing { item: :piece(handover.piece) } { return none }
-    if @listings.get(handover.need_id) != Listing { item: :need(handover.need) } { return none }
+    if not @is_on_market(handover.piece_id, :piece(handover.piece)) { return none }
+    if not @is_on_market(handover.need_id, :need(handover.need)) { return none }
   }
 
   if @was_rejected(proposed) { return none }

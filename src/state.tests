@@ -1,3 +1,4 @@
+import ./blame
 import ./matcher
 import ./samples { inches, need, piece }
 import ./search
@@ -46,7 +47,7 @@ test "a proposal that's out of date holds back the ones after it" {
   proposals = [with_bo, state.best_ring()]
   expect matcher.open_rings(edit state, proposals) == 0
   expect state.rings.size() == 0
-  expect proposals.map(proposed => state.spoilers_of(proposed)) == [["bo"], []]
+  expect proposals.map(proposed => blame.spoilers_of(state, proposed)) == [["bo"], []]
 
   expect matcher.open_rings(edit state, proposals[1..]) == 1
   expect state.rings_of("ann", 9).map(((_, each)) => each.members()) == [["ann", "cy"]]

@@ -173,7 +173,6 @@ pub fn State.agree(edit self, member: Name, id: RingId) -> Ring {
   answered
 }
 
-// The ring's listings keep their numbers, so nobody loses her place in line.
 pub fn State.reject(edit self, member: Name, id: RingId) {
   claim if succeeds and (old self).is_valid() { @is_valid() }
   claim if succeeds {
@@ -182,10 +181,8 @@ pub fn State.reject(edit self, member: Name, id: RingId) {
 
   var answered = @ring_for(member, id)
   answered.reject(member)
-  @rings.put(id, answered)
-  @set_holder(answered, none)
+  @call_off(id, answered, :rejected(member))
   @history.add_rejection(id, @market_version())
-  @rooms.post(id, answered, :rejected(member))
 }
 
 fn State.withdraw(edit self, member: Name, id: RingId) {
@@ -204,9 +201,15 @@ fn State.withdraw(edit self, member: Name, id: RingId) {
     panic("a listing is held only by an open ring of its owner's")
   }
 
-  @rings.put(id, holder)
-  @set_holder(holder, none)
-  @rooms.post(id, holder, :withdrawn(member))
+  @call_off(id, holder, :withdrawn(member))
+}
+
+// Saves a ring that has closed without a swap, frees its listings and tells its members. The
+// listings keep their numbers, so nobody loses her place in line.
+fn State.call_off(edit self, id: RingId, closed: Ring, news: rooms.Event) {
+  @rings.put(id, closed)
+  @set_holder(closed, none)
+  @rooms.post(id, closed, news)
 }
 
 // A room stays open after its swap, so that its members can arrange to meet.

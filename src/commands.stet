@@ -10,8 +10,9 @@ import ./words { Name }
 
 pub const rings_listed = 50
 
-// `printed` is for the server's own output, once the change is saved.
-pub data Outcome { reply: Text = "OK", printed: List<Text> = [] }
+// `printed` is for the server's own output, once the change is saved. `withdrawn` is the ring that
+// a correction withdrew.
+pub data Outcome { reply: Text = "OK", printed: List<Text> = [], withdrawn: RingId? = none }
 
 pub fn apply(edit state: State, member: Name, change: Change) -> Outcome {
   // **Only as herself.** She lists, corrects, drops, answers and talks for nobody else, apart from
@@ -28,6 +29,7 @@ pub fn apply(edit state: State, member: Name, change: Change) -> Outcome {
   }
 
   claim if succeeds and (old state).is_valid() { state.version_follows(old state) }
+  claim if succeeds { result.withdrawn == ring_to_withdraw(change, old state) }
 
   // **Leftovers.** They're listed in the same change as their swap.
   claim if succeeds and (old state).is_valid() and change is :agree(id) {
@@ -78,7 +80,7 @@ pub fn apply(edit state: State, member: Name, change: Change) -> Outcome {
       id = state.add_listing(:need(Need { owner: member, fabric, smallest, may_turn }))
       return Outcome { reply: "OK need {id}" }
     }
-    :resize(id, size) => state.resize_listing(member, id, size)
+    :resize(id, size) => return Outcome { withdrawn: state.resize_listing(member, id, size) }
     :drop(id) => state.drop_listing(member, id)
     :agree(id) => {
       ring = state.agree(member, id)

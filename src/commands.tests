@@ -5,7 +5,7 @@ import ./ring { Handover, Ring }
 import ./samples { oldest_need }
 import ./search
 
-fn parse_change(line: Str) -> Change {
+pub fn parse_change(line: Str) -> Change {
   :change(change) = protocol.parse(line) else panic("that's a change")
   change
 }

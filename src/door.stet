@@ -52,13 +52,13 @@ fn join(connection: listener.Connection, name: Name, password: Str) -> Name {
     fail e
   }
 
-  has_room = memory.has_room_to_join(database.state())
+  headroom = memory.measure(database.state())  // This can't be done inside a change.
   database.change(rules.no_caller(), (state, _) => {
     claim state.has_same_items(old state)
     claim if succeeds { not (old state).has_member(name) and state.has_member(name) }
 
     state.add_member(name, hash)
-    if not has_room { fail memory.shortage() }
+    headroom.check_join()  // This comes last, so that she hears if the name is taken.
   })
 
   name

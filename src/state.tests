@@ -190,11 +190,11 @@ test "a listing can't be reworded, given to someone else, or put in an earlier p
 test "a listing's size can change, but a held one's only if its ring is withdrawn" {
   free = Listing { item: :need(need("bo", "red", "1x1")) }
   held = Listing { item: :need(need("cy", "red", "1x1")), ring: 2 }
-  expect broken_rule(state => state.resize_listing("bo", 4, inches("1x1"))) is none
+  expect broken_rule(state => { _ = state.resize_listing("bo", 4, inches("1x1")) }) is none
   expect broken_rule(state => state.listings.put(0, free)) == listing_rule
   expect broken_rule(state => state.listings.put(6, each(held, Listing { item: held.item })))
     == listing_rule
-  expect broken_rule(state => state.resize_listing("cy", 6, inches("1x1"))) is none
+  expect broken_rule(state => { _ = state.resize_listing("cy", 6, inches("1x1")) }) is none
 }
 
 test "a post can't be sent to an outsider, or made in an outsider's name" {

@@ -68,17 +68,14 @@ fn save(member: Name, change: protocol.Change) -> Text {
   if not rate.spend(change_rate, member, 1) { fail Refusal.slow }
   _attempt = daily_limit.begin(member) else fail Refusal.slow
 
-  has_room = memory.has_room_for(change, database.state())
+  // Only the change shows what it adds, and memory can't be measured inside it.
+  headroom = memory.measure(database.state())
   outcome = refusal.on_failure(() => {
     database.change(rules.no_caller(), (state, _) => {
       claim if succeeds { commands.lists_only_as(member, change, old state, state) }
 
-      latest_news = state.rooms.inbox(member).latest
       applied = commands.apply(edit state, member, change)
-
-      // A correction adds no data unless it withdraws a ring.
-      adds_data = change is not :resize(..) or state.rooms.inbox(member).latest != latest_news
-      if adds_data and not has_room { fail memory.shortage() }
+      headroom.check_change(change, applied)
       applied
     })
   })

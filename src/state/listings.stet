@@ -66,17 +66,19 @@ fn State.put_in_line(edit self, item: Item) -> ignorable ListingId {
 }
 
 // An open ring's members agree to its sizes, and its cuts are worked out from them. So giving
-// another size to a listing that it holds withdraws it.
-pub fn State.resize_listing(edit self, member: Name, id: ListingId, size: Dimensions) {
+// another size to a listing that it holds withdraws it. Returns the ring that was withdrawn, if
+// any.
+pub fn State.resize_listing(edit self, member: Name, id: ListingId, size: Dimensions) -> RingId? {
   claim if succeeds and (old self).is_valid() { @is_valid() }
 
   listing = @listings.get(id) else fail Refusal.missing
   if listing.item.owner() != member { fail Refusal.missing }
   item = listing.item.resized(size)
-  if item == listing.item { return }
+  if item == listing.item { return none }
   if listing.ring is some(holder) { @withdraw(member, holder) }
   @listings.put(id, Listing { item })
   @history.add_correction(Correction { at: @advance(:market_changes), listing: id, size })
+  listing.ring
 }
 
 pub fn State.drop_listing(edit self, member: Name, id: ListingId) {

@@ -38,12 +38,7 @@ pub State is saved_state.Stored {
     listings_are_fixed = after.listings.all_changes(before.listings, (id, was, now) => {
       later = now else return true
       earlier = was else return id > before.count(:listings)
-      is_let_go = earlier.ring.map(holder => {
-        after.rings.get(holder)?.status == :withdrawn(earlier.item.owner())
-      })
-
-      is_free = is_let_go != false and later.ring is none
-      later.item == earlier.item or (is_free and later.item.is_same_but_for_size(earlier.item))
+      later.item == earlier.item or is_correction(earlier, later, after)
     })
 
     kept_listings_fixed = tx.keeps_rule(
@@ -65,9 +60,8 @@ pub State is saved_state.Stored {
     posts_stay_inside = after.rooms.all_changes(before.rooms, (was, now) => {
       post = now else return true
       room = after.rings.get(post.ring) else return false
-      was is none
-        and post.is_for(room)
-        and post.event.author().map(author => room.has_member(author)) != false
+      is_by_outsider = post.event.author() is some(author) and not room.has_member(author)
+      was is none and post.is_for(room) and not is_by_outsider
     })
 
     kept_posts_inside = tx.keeps_rule(
@@ -97,6 +91,15 @@ fn is_one_answer(earlier: Ring, later: Ring) -> Bool {
 
   member = later.agreed.last() else return false
   earlier.has_member(member) and later.agreed == earlier.agreed + [member]
+}
+
+// Only the size changes, and no ring goes on holding the listing.
+fn is_correction(earlier: Listing, later: Listing, after: State) -> Bool {
+  if not later.item.is_same_but_for_size(earlier.item) or later.ring is not none { return false }
+
+  // A free listing can always be corrected. A held one's owner has to withdraw its ring.
+  holder = earlier.ring else return true
+  after.rings.get(holder)?.status == :withdrawn(earlier.item.owner())
 }
 
 fn free_item(listing: Listing?) -> Item? {

@@ -39,18 +39,18 @@ pub fn find_rings(market: Market, limit: Size) -> List<List<Handover>> {
 
 // ## Who can give to whom
 
-type Seat = Size  // A member's number in one search, so that sets of members can be bits.
-type Shelf = Int  // A fabric's number in one search, which is quicker to compare than its words.
+type Seat = Size    // A member's number in one search, so that sets of members can be bits.
+type ShelfId = Int  // A fabric's number in one search, which is quicker to compare than its words.
 
 // A copy is just like an older piece or need of hers that's still free, so it waits for that one.
-data Offer { id: ListingId, piece: read Piece, shelf: Shelf, is_copy: Bool = false }
+data Offer { id: ListingId, piece: read Piece, shelf: ShelfId, is_copy: Bool = false }
 
 // `givers` is the other members who have a piece for this need.
 data Want {
   id: ListingId,
   need: read Need,
   seat: Seat,
-  shelf: Shelf,
+  shelf: ShelfId,
   givers: BitSet = BitSet(),
   is_copy: Bool = false,
 }
@@ -61,56 +61,73 @@ data Stall { offers: List<Offer> = [], wants: List<Want> = [], givers: BitSet = 
 
 type Search { seats: Map<Name, Seat> = Map(), stalls: List<Stall> = [], rejected: Set<Digest> }
 
-// A piece, or one way that a need may lie. `want` is that need's place in her stall.
-data Outline { seat: Seat, size: Dimensions, want: Size? = none }
+// One fabric's pieces and needs. A need that may be turned is here twice, once for each way.
+data Shelf { pieces: List<ShelvedPiece> = [], needs: List<ShelvedNeed> = [] }
+data ShelvedPiece { seat: Seat, size: Dimensions }
+data ShelvedNeed { seat: Seat, place_in_stall: Size, size: Dimensions }
+
+type Shelves = Map<Fabric, Shelf>  // A shelf's position in this is its id.
 
 fn Search.new(market: Market) -> Search {
-  var search = Search { rejected: Set.of(market.rejected) }
-  var shelves = Map<Fabric, List<Outline>>()
-  for (id, piece) in market.pieces {
-    seat = search.seat_for(piece.owner)
-    shelf = shelves.position_or_insert(piece.fabric, [])
-    search.stalls[seat].offers.push(Offer { id, piece, shelf })
-    shelves.value_at(shelf).push(Outline { seat, size: piece.size })
-  }
-
-  for (id, need) in market.needs {
-    seat = search.seat_for(need.owner)
-    shelf = shelves.position(need.fabric) else continue
-    want = search.stalls[seat].wants.size
-    search.stalls[seat].wants.push(Want { id, need, seat, shelf })
-    shelves.value_at(shelf).push(Outline { seat, size: need.smallest, want })
-    if need.may_turn {
-      shelves.value_at(shelf).push(Outline { seat, size: need.smallest.turned(), want })
-    }
-  }
-
-  for _, edit outlines in shelves { search.find_givers(edit outlines) }
-
-  for edit stall in search.stalls {
-    stall.offers.sort_by(offer => (offer.piece.size.area(), offer.id))
-    stall.refresh()
-  }
-
+  var search = Search { rejected: Set.of(market.rejected) }, shelves = Shelves()
+  for (id, piece) in market.pieces { search.add_offer(id, piece, edit shelves) }
+  for (id, need) in market.needs { search.add_want(id, need, edit shelves) }
+  for _, edit shelf in shelves { search.find_givers(edit shelf) }
+  for edit stall in search.stalls { stall.arrange() }
   search
 }
 
-// Goes through one shelf from the widest to the narrowest, with pieces first on a tie. So a need is
-// compared only with each member's longest piece that's wide enough, and not with every piece.
-fn Search.find_givers(edit self, edit outlines: [Outline]) {
-  outlines.sort_by_int(outline => -outline.size.width.units)
-  var longest = Map<Seat, Length>()
-  for Outline { seat, size, want } in outlines {
-    if want is some(at) {
-      edit givers = @stalls[seat].wants[at].givers
-      for giver, length in longest {
-        if length >= size.length and giver != seat { givers.add(giver) }
-      }
-    } else {
-      edit length = longest.get_or_insert(seat, size.length)
-      length = max(length, size.length)
+fn Search.add_offer(edit self, id: ListingId, piece: read Piece, edit shelves: Shelves) {
+  from piece
+
+  seat = @seat_for(piece.owner)
+  shelf = shelves.position_or_insert(piece.fabric, Shelf {})
+  @stalls[seat].offers.push(Offer { id, piece, shelf })
+  shelves.value_at(shelf).pieces.push(ShelvedPiece { seat, size: piece.size })
+}
+
+// The offers have to be added first, since a need is left out if nobody has its fabric.
+fn Search.add_want(edit self, id: ListingId, need: read Need, edit shelves: Shelves) {
+  from need
+
+  seat = @seat_for(need.owner)
+  shelf = shelves.position(need.fabric) else return
+  place_in_stall = @stalls[seat].wants.size
+  @stalls[seat].wants.push(Want { id, need, seat, shelf })
+
+  edit needs = shelves.value_at(shelf).needs
+  upright = ShelvedNeed { seat, place_in_stall, size: need.smallest }
+  needs.push(upright)
+  if need.may_turn {
+    needs.push(ShelvedNeed { ..upright, size: need.smallest.turned() })
+  }
+}
+
+// Fills in the givers of one shelf's needs. Going from the widest to the narrowest, it compares a
+// need only with each member's longest piece that's wide enough, and not with every piece.
+fn Search.find_givers(edit self, edit shelf: Shelf) {
+  shelf.pieces.sort_by_int(piece => -piece.size.width.units)
+  shelf.needs.sort_by_int(need => -need.size.width.units)
+
+  var longest = Map<Seat, Length>(), next_piece = 0
+  for need in shelf.needs {
+    while shelf.pieces.get(next_piece) is some(piece) and piece.size.width >= need.size.width {
+      edit length = longest.get_or_insert(piece.seat, piece.size.length)
+      length = max(length, piece.size.length)
+      next_piece += 1
+    }
+
+    edit givers = @stalls[need.seat].wants[need.place_in_stall].givers
+    for giver, length in longest {
+      if length >= need.size.length and giver != need.seat { givers.add(giver) }
     }
   }
+}
+
+// Puts her offers in the order that she'd give them, once all of her givers have been found.
+fn Stall.arrange(edit self) {
+  @offers.sort_by(offer => (offer.piece.size.area(), offer.id))
+  @refresh()
 }
 
 fn Search.seat_for(edit self, name: Name) -> Seat {
@@ -151,7 +168,7 @@ fn Search.remove(edit self, handover: Handover) {
 
 // Marks the copies, and gathers the givers.
 fn Stall.refresh(edit self) {
-  var pieces = Set<(Shelf, Dimensions, Bool)>(), needs = Set<(Shelf, Dimensions, Bool)>()
+  var pieces = Set<(ShelfId, Dimensions, Bool)>(), needs = Set<(ShelfId, Dimensions, Bool)>()
   for edit offer in @offers {
     offer.is_copy = not pieces.add((offer.shelf, offer.piece.size, offer.piece.may_cut))
   }
@@ -248,7 +265,7 @@ fn Search.leading_to(self, goal: Want, steps: Int, excluded: BitSet) -> BitSet {
 }
 
 // The terms that one giver has tried, each as its receiver, shelf and size.
-type Tried = Set<(Seat, Shelf, Dimensions)>
+type Tried = Set<(Seat, ShelfId, Dimensions)>
 
 // Returns the ways for `giver` to meet a need on terms that she hasn't tried yet. Many pieces and
 // needs can give the same terms, so one rejection could otherwise leave millions of rings to try.

@@ -1,17 +1,11 @@
 #!/usr/bin/env python3
 # Runs the built server with room for about 1,500 connections. One address opens as many as it can,
 # which has to be enough for a whole guild behind a tunnel, and others then still have to get in.
-import os
-import resource
 import socket
-import subprocess
 
-PORT = int(os.environ["PORT"])
+from harness import PORT, allow_files, serving
+
 SERVER_FILES = 2048
-
-
-def allow_files(count):
-    resource.setrlimit(resource.RLIMIT_NOFILE, (count, count))
 
 
 def dial(address):
@@ -27,12 +21,7 @@ def dial(address):
 
 
 allow_files(2 * SERVER_FILES)
-command = [os.environ["PROGRAM"], "--listen", f"127.0.0.1:{PORT}"]
-server = subprocess.Popen(
-    command, stdout=subprocess.PIPE, preexec_fn=lambda: allow_files(SERVER_FILES)
-)
-try:
-    assert server.stdout.readline().startswith(b"listening on")
+with serving(files=SERVER_FILES):
     held = []
     while connection := dial("127.0.0.1"):
         held.append(connection)
@@ -40,5 +29,3 @@ try:
 
     others = [dial(f"127.0.1.{n + 1}") for n in range(200)]
     assert all(others), f"{others.count(None)} of 200 other callers were shut out"
-finally:
-    server.kill()

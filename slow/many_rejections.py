@@ -5,11 +5,9 @@
 #     PROGRAM=path/to/server PORT=7000 slow/many_rejections.py [SHAPE]
 import asyncio
 import re
-import sys
 import time
 
-sys.dont_write_bytecode = True
-from full_guild import Member, run_shapes
+from guilds import Member, run_shapes
 
 HANDOVER = re.compile(r"\* ring (\d+): (.*) \((?:cut from )?piece ")
 
@@ -37,44 +35,38 @@ SHAPES = {
 }
 
 
-class Listener(Member):
-    """Puts each ring's number and handovers in a queue, once she has heard them all."""
+def ring_collector(size, rings):
+    """Returns a `hear` that puts each ring's number and handovers in the queue `rings`."""
+    handovers = []
 
-    def __init__(self, size):
-        self.size = size
+    def hear(line):
+        if match := HANDOVER.match(line):
+            handovers.append(match[2])
+            if len(handovers) == size:
+                rings.put_nowait((match[1], frozenset(handovers)))
+                handovers.clear()
 
-    async def listen(self, reader, rings):
-        handovers = []
-        while line := (await reader.readline()).decode():
-            if line.startswith(("OK", "ERR")):
-                self.replies.put_nowait(line)
-            elif rings is not None and (match := HANDOVER.match(line)):
-                handovers.append(match[2])
-                if len(handovers) == self.size:
-                    rings.put_nowait((match[1], frozenset(handovers)))
-                    handovers = []
+    return hear
 
-    async def change(self, *lines):
-        replies = await self.ask(*lines)
-        assert all(reply.startswith("OK") for reply in replies), replies
+
+async def join_group(first, size, rings):
+    """Returns members who are numbered from `first`, and whose rings go in the queue `rings`."""
+    leader = await Member(f"m{first}", ring_collector(size, rings)).join()
+    return [leader] + [await Member(f"m{first + m}").join() for m in range(1, size)]
 
 
 async def reject_all(shape):
     group_count, size, offer_count, lists = shape
     pieces, needs = lists(offer_count)
-    groups = [[Listener(size) for _ in range(size)] for _ in range(group_count)]
-    offered = [asyncio.Queue() for _ in groups]
-    for g, group in enumerate(groups):
-        for m, member in enumerate(group):
-            reply = await member.connect(g * size + m, offered[g] if m == 0 else None)
-            assert reply.startswith("OK"), reply
+    offered = [asyncio.Queue() for _ in range(group_count)]
+    groups = [await join_group(g * size, size, offered[g]) for g in range(group_count)]
 
     async def reject_in(g):
         for m, member in enumerate(groups[g]):
-            await member.change(*[f"NEED c{g} m{(m + 1) % size} {need}" for need in needs])
+            await member.add(*[f"NEED c{g} m{(m + 1) % size} {need}" for need in needs])
             # One member's pieces are whole and all different, so no two open rings are alike.
             hers = pieces if m > 0 else whole(offer_count)[0]
-            await member.change(*[f"HAVE c{g} m{m} {piece}" for piece in hers])
+            await member.add(*[f"HAVE c{g} m{m} {piece}" for piece in hers])
         rejected = set()
         while len(rejected) < offer_count**size:
             ring, handovers = await offered[g].get()
@@ -88,15 +80,14 @@ async def reject_all(shape):
     took = time.monotonic() - began
 
     # These two have waited least, so the search goes through every rejection before their ring.
-    ann, bo, last_ring = Listener(2), Listener(2), asyncio.Queue()
-    await ann.connect(group_count * size, last_ring)
-    await bo.connect(group_count * size + 1, None)
-    await ann.change("HAVE last one 1x1", "NEED last two 1x1")
-    await bo.change("HAVE last two 1x1", "NEED last one 1x1")
+    last_ring = asyncio.Queue()
+    ann, bo = await join_group(group_count * size, 2, last_ring)
+    await ann.add("HAVE last one 1x1", "NEED last two 1x1")
+    await bo.add("HAVE last two 1x1", "NEED last one 1x1")
     listed, slowest = time.monotonic(), 0
     while last_ring.empty():
         asked = time.monotonic()
-        await bo.ask("LIST")
+        await bo.query("LIST")
         slowest = max(slowest, time.monotonic() - asked)
         await asyncio.sleep(0.02)
 

@@ -5,13 +5,10 @@
 #
 #     PROGRAM=path/to/server PORT=7000 slow/rejections_in_memory.py [SHAPE]
 import asyncio
-import os
-import sys
 import tempfile
 import time
 
-sys.path.append(os.path.join(os.path.dirname(__file__), "../test"))
-from harness import Member, serving
+from guilds import Member, chosen, serving
 
 # Each shape is the memory, the groups, the bytes in a word, and the fewest rejections that fit.
 SHAPES = {"long-words": ("112M", 20, 32, 11_250), "short-words": ("256M", 200, 0, 45_000)}
@@ -63,6 +60,5 @@ async def reject_and_match(memory, groups, word_size, fewest):
         assert total >= fewest
 
 
-for name in sys.argv[1:] or SHAPES:
-    print(f"{name}:", flush=True)
-    asyncio.run(reject_and_match(*SHAPES[name]))
+for shape in chosen(SHAPES):
+    asyncio.run(reject_and_match(*shape))

@@ -96,7 +96,8 @@ async def fill_and_match(mix, is_killed):
     with tempfile.TemporaryDirectory() as folder:
         with serving(folder, memory="112M"):
             groups = await asyncio.wait_for(fill(*mix), 300)
-            print(f"{len(groups)} groups are due {sum(g.rings_due for g in groups)} rings", flush=True)
+            due = sum(group.rings_due for group in groups)
+            print(f"{len(groups)} groups are due {due} rings", flush=True)
             assert len(groups) >= 20, "it was full far too soon"
             if not is_killed:
                 await wait_for_rings()

@@ -68,8 +68,30 @@ async def before_withdrawing():
     assert shown[2] == "ring 3: ann keeps red cotton 43x23 and 31x12"
 
 
+# This is from when the code called a piece's size its "cut". Ann has withdrawn ring 1 and swapped
+# ring 2, and Bo has rejected an 8x8 from her leftovers in ring 3.
+async def before_renaming():
+    ann = await Member("ann").log_in()
+    assert await ann.query("LIST") == [
+        "piece 5: red cotton 43x25 cut",
+        "piece 6: red cotton 33x10 cut",
+        "need 7: tan wool 5x5",
+    ]
+    assert await ann.query("RINGS") == [
+        "ring 1 (ann, bo): withdrawn by ann",
+        "ring 2 (ann, bo): swapped",
+        "ring 3 (ann, bo): rejected by bo",
+    ]
+    assert "ring 1: ann keeps red cotton 44x26 and 34x10" in await ann.query("SHOW 1")
+
+    await ann.add("HAVE red cotton 44x72")
+    assert await ann.next_ring() == 4
+    shown = await ann.query("SHOW 4")
+    assert shown[1] == "ring 4: ann hands bo red cotton 44x72 (piece 10 for need 9)"
+
+
 # Each of these is named after its archive in data/.
-for check in [before_cutting, before_withdrawing]:
+for check in [before_cutting, before_withdrawing, before_renaming]:
     unpack(check.__name__)
     with serving(check.__name__):
         run_within(30, check())

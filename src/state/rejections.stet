@@ -41,11 +41,19 @@ pub fn State.rejections_of(self, proposed: Ring) -> List<Rejection> {
     }
   }
 
-  @rings
-    .all_with_key(it => it.fingerprint, proposed.fingerprint())
-    .to_list()
-    .filter_map(((id, earlier)) => {
-      :rejected(by) = earlier.status else return none
-      if proposed.repeats(earlier) { Rejection { ring: id, by } } else { none }
-    })
+  candidates = @rings.all_with_key(it => it.fingerprint, proposed.fingerprint()).to_list()
+
+  // The index misses no repeat. Without this step, the proof takes minutes.
+  prove every id: RingId {
+    if @rings.row(id) is some(earlier)
+        and earlier.status is :rejected(_)
+        and proposed.repeats(earlier) {
+      candidates.has((id, earlier))
+    }
+  }
+
+  candidates.filter_map(((id, earlier)) => {
+    :rejected(by) = earlier.status else return none
+    if proposed.repeats(earlier) { Rejection { ring: id, by } } else { none }
+  })
 }

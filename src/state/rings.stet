@@ -81,6 +81,11 @@ pub fn State.open_ring(edit self, proposed: Ring) -> RingId? {
   claim @has_only_opened_since(old self)
   claim if result is not none { @market_version() > (old self).market_version() }
 
+  // Only its members have any news of it.
+  claim every name: Name {
+    proposed.has_member(name) or @rooms.inbox(name) == (old @rooms).inbox(name)
+  }
+
   // It takes no listing away and frees none. It only holds this ring's.
   claim every id: ListingId {
     if result is not none and proposed.has_listing(id) {

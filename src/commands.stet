@@ -73,7 +73,7 @@ pub fn apply(edit state: State, member: Name, change: Change) -> Outcome {
 
   match change {
     :have(fabric, size, may_cut) => {
-      id = state.add_listing(:piece(Piece { owner: member, fabric, size: size, may_cut }))
+      id = state.add_listing(:piece(Piece { owner: member, fabric, size, may_cut }))
       return Outcome { reply: "OK piece {id}" }
     }
     :need(fabric, smallest, may_turn) => {
@@ -116,8 +116,8 @@ pub spec fn ring_to_withdraw(change: Change, state: State) -> RingId? {
 pub spec fn lists_only_as(member: Name, change: Change, before: State, after: State) -> Bool {
   every id: ListingId {
     after.listing_at(id) == before.listing_at(id) or match (before.listing_at(id), change) {
-      (none, :have(fabric, size, may_cut)) => after.listing_at(id)?.item
-        == Item.piece(Piece { owner: member, fabric, size: size, may_cut })
+      (none, :have(fabric, size, may_cut)) =>
+        after.listing_at(id)?.item == Item.piece(Piece { owner: member, fabric, size, may_cut })
       (none, :need(fabric, smallest, may_turn)) =>
         after.listing_at(id)?.item == Item.need(Need { owner: member, fabric, smallest, may_turn })
       (none, :agree(ring_id)) => after.her_ring(member, ring_id) is some(ring)

@@ -60,11 +60,7 @@ spec fn Parts.fit_together_as(self, whole: Dimensions) -> Bool {
 
 // How many layers of cloth a part has at a spot, which is measured from its own corner.
 spec fn layers(part: Dimensions?, x: Int, y: Int) -> Int {
-  if part is some(size) and 0 <= x < size.width.units and 0 <= y < size.length.units {
-    1
-  } else {
-    0
-  }
+  if part is some(it) and 0 <= x < it.width.units and 0 <= y < it.length.units { 1 } else { 0 }
 }
 
 // What the giver keeps, with the end before the side.

@@ -152,7 +152,7 @@ fn plain_handed(step: Handover) -> Piece {
   if across > size.width or along > size.length { swap(edit across, edit along) }
   if step.piece.may_cut and size.length >= along + 2 { size.length = along }
   if step.piece.may_cut and size.width >= across + 2 { size.width = across }
-  Piece { ..step.piece, size: size, may_cut: false }
+  Piece { ..step.piece, size, may_cut: false }
 }
 
 fn plain_is_same(a: [Handover], b: [Handover]) -> Bool {

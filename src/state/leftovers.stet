@@ -7,7 +7,7 @@ pub spec fn State.has_leftovers_of(self, ring: Ring, before: State) -> Bool {
     every size in handover.parts().listed(before.is_under_limit_for(:piece(handover.piece))) {
       any id: ListingId {
         before.listings.row(id) is none
-          and @listings.row(id) == Listing { item: :piece(Piece { ..handover.piece, size: size }) }
+          and @listings.row(id) == Listing { item: :piece(Piece { ..handover.piece, size }) }
       }
     }
   }
@@ -59,14 +59,14 @@ fn State.leftovers_of(self, ring: Ring) -> List<Piece> {
 
   claim every handover in ring.handovers {
     every size in handover.parts().listed(@is_under_limit_for(:piece(handover.piece))) {
-      result.has(Piece { ..handover.piece, size: size })
+      result.has(Piece { ..handover.piece, size })
     }
   }
 
   ring.handovers.flat_map(handover => {
     handover.parts()
       .listed(may_list_both: @is_under_limit_for(:piece(handover.piece)))
-      .map(size => Piece { ..handover.piece, size: size })
+      .map(size => Piece { ..handover.piece, size })
   })
 }
 

@@ -12,7 +12,7 @@ pub fn Item.owner(self) -> Name {
 
 fn Item.resized(self, size: Dimensions) -> Item {
   match self {
-    :piece(piece) => :piece(Piece { ..piece, size: size })
+    :piece(piece) => :piece(Piece { ..piece, size })
     :need(need) => :need(Need { ..need, smallest: size })
   }
 }
